@@ -1,5 +1,5 @@
-// Mobiles that were worked out by hand, for the tests of several modules.
-import ./mobile { Hook, Mobile }
+// Mobiles that were worked out by hand, and a slow, plain solver, for the tests of several modules.
+import ./mobile { Hook, Mobile, Weight }
 
 pub fn pan_at(position: Int, pan: Size) -> Hook { Hook { position, load: :pan(pan) } }
 
@@ -7,4 +7,39 @@ pub fn pan_at(position: Int, pan: Size) -> Hook { Hook { position, load: :pan(pa
 pub fn two_arms() -> Mobile {
   lower: Mobile = :arm([pan_at(-2, 0), pan_at(1, 1)])
   :arm([Hook { position: -2, load: lower }, pan_at(1, 2)])
+}
+
+// Both [2, 6, 5] and [5, 2, 6] balance.
+pub fn two_ways() -> Mobile { :arm([pan_at(-2, 0), pan_at(-1, 1), pan_at(2, 2)]) }
+
+// Returns the total weight, or none if any arm tilts.
+pub fn level_weight(mobile: Mobile, placement: [Weight]) -> Int? {
+  match mobile {
+    :pan(pan) => placement[pan]
+    :arm(hooks) => {
+      var total = 0, left_pull = 0, right_pull = 0
+      for hook in hooks {
+        weight = try level_weight(hook.load, placement)
+        total += weight
+        pull = weight * hook.position.abs()
+        if hook.position < 0 { left_pull += pull } else { right_pull += pull }
+      }
+
+      if left_pull == right_pull { total } else { none }
+    }
+  }
+}
+
+pub fn all_orders(weights: [Weight]) -> List<List<Weight>> {
+  if weights.is_empty() { return [[]] }
+  weights.flat_map(last => {
+    all_orders(weights.filter(weight => weight != last)).map(order => order + [last])
+  })
+}
+
+pub fn count_solutions(mobile: Mobile, weights: [Weight], clues: [Weight?]) -> Int {
+  all_orders(weights).count(order => {
+    keeps_clues = every pan, clue in clues { clue is none or clue == order[pan] }
+    keeps_clues and level_weight(mobile, order) is not none
+  })
 }
