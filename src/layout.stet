@@ -1,0 +1,112 @@
+// Says where each part of a mobile hangs, and how far apart hooks must be for nothing to collide.
+//
+// A mobile hangs in rows, with its top arm in row 0. Across a row, everything is measured in the
+// arms' own unit of length, from the top pivot. Two parts of one row have to be `spacing` units
+// apart, and the drawing makes a pan a little narrower than that.
+import ./lever { Gap }
+import ./mobile { Mobile }
+
+pub type Spacing = Int where it >= 1
+
+pub type Shape =
+  | pan(Size)
+  | rod     // Rods are listed from the bottom up, each after those that hang from it.
+  | string  // It passes through this row on its way to a lower one.
+
+pub data Span { left: Int, right: Int }
+
+pub data Part {
+  shape: Shape,
+  row: Int,
+  x: Int,  // Where its string comes down.
+  span: Span,
+  distance: Int?,  // If it's just below a hook, that hook's distance from its pivot.
+}
+
+pub fn parts(mobile: Mobile) -> List<Part> {
+  var found = List<Part>()
+  add_parts(edit found, mobile, row: 0, x: 0, drop: 0, distance: none)
+  found
+}
+
+// Adds a load that hangs `drop` rows below a hook in `row`, and the string that holds it.
+fn add_parts(edit found: List<Part>, load: Mobile, row: Int, x: Int, drop: Int, distance: Int?) {
+  point = Span { left: x, right: x }
+  if drop > 1 {
+    found.push(Part { shape: :string, row: row + 1, x, span: point, distance })
+    return add_parts(edit found, load, row + 1, x, drop - 1, none)
+  }
+
+  match load {
+    :pan(pan) => found.push(Part { shape: :pan(pan), row: row + drop, x, span: point, distance })
+    :arm(hooks) => {
+      var span = point
+      for hook in hooks {
+        hook_x = x + hook.position
+        add_parts(edit found, hook.load, row + drop, hook_x, hook.drop, hook.position.abs())
+        span = span.joined(Span { left: hook_x, right: hook_x })
+      }
+
+      found.push(Part { shape: :rod, row: row + drop, x, span, distance })
+    }
+  }
+}
+
+fn Span.joined(self, other: Span) -> Span {
+  Span { left: min(@left, other.left), right: max(@right, other.right) }
+}
+
+pub fn Span.width(self) -> Int { @right - @left }
+
+pub fn nothing_collides(all: [Part], spacing: Spacing) -> Bool {
+  every i in 0..all.size {
+    every j in 0..i {
+      all[i].row != all[j].row
+        or all[i].span.right + spacing <= all[j].span.left
+        or all[j].span.right + spacing <= all[i].span.left
+    }
+  }
+}
+
+// How far a load reaches to each side of its string, in each row from the top down.
+pub data Outline { rows: List<Span> }
+
+pub fn outline(mobile: Mobile) -> Outline {
+  var rows = List<Span>()
+  for part in parts(mobile).sorted_by(part => part.row) {
+    if part.row == rows.size { rows.push(part.span) }
+    rows[part.row] = rows[part.row].joined(part.span)
+  }
+
+  Outline { rows }
+}
+
+// The outline below a hook, when the load hangs `drop` rows down.
+pub fn Outline.lowered(self, drop: Int) -> Outline {
+  Outline { rows: List.filled(drop - 1, Span { left: 0, right: 0 }) + @rows }
+}
+
+pub fn Outline.span(self) -> Span {
+  var span = Span { left: 0, right: 0 }
+  for row in @rows { span = span.joined(row) }
+  span
+}
+
+// Slides each load up to those on its left, and returns the gaps between their hooks. Any wider
+// gaps keep the loads apart too.
+pub fn min_gaps(loads: [Outline], spacing: Spacing) -> List<Gap> {
+  var offsets: List<Int> = [0]
+  for next in 1..loads.size {
+    var offset = offsets[next - 1] + spacing
+    for earlier in 0..next {
+      for row, span in loads[next].rows {
+        neighbor = loads[earlier].rows.get(row) else break
+        offset = max(offset, offsets[earlier] + neighbor.right + spacing - span.left)
+      }
+    }
+
+    offsets.push(offset)
+  }
+
+  List.filled_by(loads.size - 1, gap => Gap(offsets[gap + 1] - offsets[gap]))
+}
