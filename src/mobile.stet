@@ -108,3 +108,9 @@ pub fn Mobile.weigh(self, pans: [Weight?]) -> Reading {
     }
   }
 }
+
+// How many hooks each arm has, from the top arm down.
+pub fn Mobile.hook_counts(self) -> List<Size> {
+  :arm(hooks) = self else return []
+  [hooks.size] + hooks.flat_map(hook => hook.load.hook_counts())
+}

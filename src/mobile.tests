@@ -1,6 +1,7 @@
 import ./samples { two_arms }
 
 expect two_arms().pans() == [0, 1, 2]
+expect two_arms().hook_counts() == [2, 2]
 
 test "an arm counts everything that hangs below it" {
   expect two_arms().weigh([1, 2, 6]) == :level(9)

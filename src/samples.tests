@@ -43,3 +43,15 @@ pub fn count_solutions(mobile: Mobile, weights: [Weight], clues: [Weight?]) -> I
     keeps_clues and level_weight(mobile, order) is not none
   })
 }
+
+pub fn one_to(count: Size) -> List<Weight> { List.filled_by(count, index => Weight(index + 1)) }
+
+// Turns generated numbers into at least two different weights, whose total is within the limit.
+pub fn weights_from(numbers: [Weight]) -> List<Weight> {
+  var weights: List<Weight> = [1, 2]
+  for number in numbers {
+    if weights.sum() + number <= mobile.max_total { weights.push_unique(number) }
+  }
+
+  if weights.size >= 4 { copy weights[2..] } else { weights }
+}

@@ -1,0 +1,25 @@
+import ./samples { level_weight, one_to, weights_from }
+
+type TestSpacing = Int where 1 <= it <= 1_000_000
+
+test "a draft uses each weight once, balances and has no collisions" (
+  numbers: List<Weight>,
+  style: Style,
+  spacing: TestSpacing,
+  seed: Int,
+) {
+  weights = weights_from(numbers)
+  draft = build(weights, style, spacing, random.new(seed))
+  expect draft.answer.sorted() == weights.sorted()
+  expect draft.mobile.pans().sorted() == List.filled_by(weights.size, pan => Size(pan))
+  expect level_weight(draft.mobile, draft.answer) == weights.sum()
+  expect layout.nothing_collides(layout.parts(draft.mobile), spacing)
+}
+
+test "an easy mobile has two hooks on every arm" (seed: Int) {
+  expect build(one_to(6), :easy, 1, random.new(seed)).mobile.hook_counts() == [2, 2, 2, 2, 2]
+}
+
+test "three weights branch" (seed: Int) {
+  expect build(one_to(3), :mixed, 1, random.new(seed)).mobile.hook_counts() == [2, 2]
+}
