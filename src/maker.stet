@@ -1,0 +1,76 @@
+// Builds many mobiles for a set of weights, and makes a puzzle of the best.
+import random { Rng }
+import ./builder { Draft, Style }
+import ./layout { Spacing }
+import ./mobile { Weight }
+import ./puzzle { Puzzle, WeightSet }
+import ./solver
+
+// How hard to look. The first two count pans, so a larger mobile gets fewer drafts and tries.
+pub data Effort {
+  pans_to_build: Size = 3_000,
+  pans_to_weigh: Size = 20_000_000,  // In each search for another placement.
+  drafts_to_judge: Size = 8,
+}
+
+// The same arguments always give the same puzzle, and `hints` doesn't change its mobile.
+pub fn make(
+  weights: WeightSet,
+  style: Style,
+  hints: Size,
+  seed: Int,
+  effort: Effort = Effort {},
+) -> Puzzle {
+  claim result.weights == weights
+
+  var rng = random.new(seed)
+  draft_count = max(effort.pans_to_build / weights.size, 1)
+  (drafts, spacing) = drafts_that_fit(weights.sorted(), style, draft_count, edit rng)
+  ranked = drafts.sorted_by(draft => awkwardness(draft, style, spacing))
+
+  // Changing the mobile is better than revealing a weight.
+  max_tries = effort.pans_to_weigh / weights.size
+  no_clues = List<Weight?>.filled(weights.size, none)
+  chosen = ranked.first_items(effort.drafts_to_judge).find_where(draft => {
+    solver.judge(draft.mobile, draft.answer, no_clues, max_tries) is :unique
+  })
+
+  var made = Puzzle(weights, ranked[chosen else 0], spacing, max_tries, edit rng) catch e {
+    panic("the builder made a bad draft: {e}")
+  }
+
+  made.give_hints(hints, edit rng)
+  made
+}
+
+// Returns at least one draft whose pans can be read when it's fitted to a page, and its spacing.
+// Some weights, such as 1 and 1,000, need long arms, so their pans have to be many units wide.
+//
+// This ends because a mobile needs less than one `spacing` for each pan, plus the slack that makes
+// its arms balance, and the slack doesn't grow with the spacing.
+fn drafts_that_fit(
+  weights: [Weight],
+  style: Style,
+  count: Size,
+  edit rng: Rng,
+) -> (List<Draft>, Spacing) {
+  max_pans_across = max(20, 2 * weights.size)
+  var spacing: Spacing = 1
+  loop {
+    var drafts =
+      List.filled_by(count, _ => builder.build(weights, style, spacing, random.new(rng.next())))
+    drafts.retain(draft => layout.outline(draft.mobile).span().width() <= max_pans_across * spacing)
+    if not drafts.is_empty() { return (drafts, spacing) }
+    spacing *= 2
+  }
+}
+
+// Lower is better. A mixed puzzle should have both kinds of arm, since one with two hooks gives a
+// student somewhere to start. After that, small mobiles with short arms are best.
+fn awkwardness(draft: Draft, style: Style, spacing: Spacing) -> (Bool, Int) {
+  hook_counts = draft.mobile.hook_counts()
+  lacks_variety = style is :mixed and not (hook_counts.has(2) and hook_counts.has(3))
+  outline = layout.outline(draft.mobile)
+  longest = layout.parts(draft.mobile).filter_map(part => part.distance).max() else panic("no arms")
+  (lacks_variety, outline.span().width() + longest + 2 * outline.rows.size * spacing)
+}

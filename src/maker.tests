@@ -1,0 +1,40 @@
+import ./samples { count_solutions, level_weight, one_to, weights_from }
+
+const quick = Effort { pans_to_build: 100, pans_to_weigh: 20_000 }
+
+test "any weights make a puzzle that balances and leaves pans to fill" (
+  numbers: List<Weight>,
+  style: Style,
+  seed: Int,
+) {
+  weights = weights_from(numbers)
+  made = make(weights, style, 0, seed, quick)
+  expect made.mobile.pans().map(pan => made.answer[pan]).sorted() == weights.sorted()
+  expect level_weight(made.mobile, made.answer) == weights.sum()
+  expect made.clue_count() <= weights.size - 2
+}
+
+test "of all the placements, just one works" {
+  weights = one_to(each(2..=7))
+  made = make(weights, each(Style.all), 0, each(1..=4), quick)
+  expect count_solutions(made.mobile, weights, made.clues) == 1
+}
+
+test "a classroom puzzle is compact, has both kinds of arm and needs no clues" {
+  made = make(one_to(each(4, 6, 8, 10)), :mixed, 0, each(1..=3))
+  expect made.spacing == 1 and made.clue_count() == 0
+  expect made.mobile.hook_counts().has(2) and made.mobile.hook_counts().has(3)
+  expect layout.parts(made.mobile).all(part => (part.distance else 0) <= 9)
+}
+
+test "weights that need long arms get wider pans" {
+  expect make([1, 999_999], :mixed, 0, 1, quick).spacing == 65_536
+}
+
+test "a mobile depends on the seed, but not on the hints or the order of the weights" {
+  first = make(one_to(7), :mixed, 0, 1, quick)
+  hinted = make(one_to(7).reversed(), :mixed, 3, 1, quick)
+  expect hinted.mobile == first.mobile and hinted.answer == first.answer
+  expect hinted.clue_count() == 3
+  expect make(one_to(7), :mixed, 0, 2, quick).mobile != first.mobile
+}
