@@ -55,3 +55,10 @@ pub fn weights_from(numbers: [Weight]) -> List<Weight> {
 
   if weights.size >= 4 { copy weights[2..] } else { weights }
 }
+
+// The contents of each of an SVG's text elements that have this class, in order.
+pub fn labels(svg: Str, class: Str) -> List<Text> {
+  svg.split_text("<text class=\"{class}\"").list()[1..].map(rest => {
+    Text((rest.cut('>').1 else panic("an unfinished tag")).cut('<').0)
+  })
+}
