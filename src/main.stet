@@ -5,7 +5,7 @@ import ./maker
 import ./puzzle { Puzzle, WeightSet }
 import ./sheet
 
-// Makes a hanging mobile puzzle for a set of different weights, and saves it as SVG.
+// Makes a hanging mobile puzzle for a set of different weights, and saves it and its key as SVG.
 data Options {
   weights: WeightSet,  // two or more different whole numbers
   seed: Size?,         // the puzzle's number, which is random if it's left out
@@ -32,12 +32,17 @@ fn main() -> u8 {
 
 fn save_sheets(made: Puzzle, seed: Int, folder: Path) {
   puzzle_file: Path = "{folder}/{seed}-puzzle.svg"
+  key_file: Path = "{folder}/{seed}-key.svg"
   io.make_folders(folder)
+
+  // An earlier puzzle with this number goes first, so that it's never left beside the new key.
+  io.remove(puzzle_file)
+  io.save(key_file, sheet.key_page(made, seed))
   io.save(puzzle_file, sheet.puzzle_page(made, seed))
 
   arms = made.mobile.hook_counts().size.with_noun("arm", "arms")
   Console.print(
     "No. {seed}: {made.weights.size} weights on {arms}, with {made.clue_count()} revealed"
   )
-  Console.print("{puzzle_file}")
+  Console.print("{puzzle_file}\n{key_file}")
 }

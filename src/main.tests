@@ -1,5 +1,5 @@
 // These tests run the real main on a simulated machine.
-import server/scenarios { CommandResult, read_file, run_command }
+import server/scenarios { CommandResult, read_file, run_command, write_file }
 
 fn with_tool(scene: fn()) {
   scenarios.run(main, autostart: false, files: [("taken", "a file")], scene)
@@ -8,11 +8,12 @@ fn with_tool(scene: fn()) {
 test "the sheets are saved under the puzzle's number" with scenarios {
   with_tool(() => {
     expect run_command("1 2 3 4 --seed 7 --easy --hints 1") == CommandResult {
-      stdout: "No. 7: 4 weights on 3 arms, with 1 revealed\npuzzles/7-puzzle.svg\n",
+      stdout: "No. 7: 4 weights on 3 arms, with 1 revealed\npuzzles/7-puzzle.svg\npuzzles/7-key.svg\n",
     }
 
     made = maker.make([1, 2, 3, 4], :easy, 1, 7)
     expect read_file("puzzles/7-puzzle.svg") == sheet.puzzle_page(made, 7)
+    expect read_file("puzzles/7-key.svg") == sheet.key_page(made, 7)
   })
 }
 
@@ -50,5 +51,14 @@ test "a folder that can't be made is reported" with scenarios {
   with_tool(() => {
     outcome = run_command("1 2 3 -o taken")
     expect outcome.exit_code == 1 and outcome.stdout == "" and outcome.stderr.contains("taken")
+  })
+}
+
+test "no puzzle is left without its own key" with scenarios {
+  with_tool(() => {
+    write_file("puzzles/7-puzzle.svg", "an earlier puzzle")
+    write_file("puzzles/7-key.svg/in-the-way", "")
+    expect run_command("1 2 3 --seed 7").exit_code == 1
+    expect read_file("puzzles/7-puzzle.svg") is none
   })
 }

@@ -3,10 +3,12 @@ import markup
 import ./mobile { Weight }
 import ./picture { ink, paper }
 import ./puzzle { Puzzle }
+import ./working { Working }
 
 const margin = 48
 const min_content_width = 720
 const faint = "#5c6378"
+const shade = "#f3f1ea"
 
 // A strip of a page, which is drawn with (0, 0) at its top left, and is centered on the page.
 data Block { svg: Html, width: Int, height: Int }
@@ -20,6 +22,19 @@ pub fn puzzle_page(made: Puzzle, seed: Int) -> Text {
   ])
 
   page([instructions, tray(made.weights, made.clues), mobile_block(made, made.clues)])
+}
+
+pub fn key_page(made: Puzzle, seed: Int) -> Text {
+  explanation = heading("Hang the Weights: Key", seed, [
+    "This is the only placement that works. Each pull below is a weight × its distance from the pivot.",
+    "A letter after a weight means that it's the total of that hanging arm.",
+  ])
+
+  page([
+    explanation,
+    mobile_block(made, made.answer.map(weight => some(weight))),
+    arithmetic(working.for_each_arm(made.mobile, made.answer)),
+  ])
 }
 
 fn page(blocks: [Block]) -> Text {
@@ -67,7 +82,7 @@ fn tray(weights: [Weight], clues: [Weight?]) -> Block {
   width = min(weights.size, per_row) * step + 32
   height = weights.size.ceil_div(per_row) * step + 16
   var svg: Html = """
-    <rect width="{width}" height="{height}" rx="12" fill="#f3f1ea"/>
+    <rect width="{width}" height="{height}" rx="12" fill="{shade}"/>
 
     """
   for index, weight in weights.sorted() {
@@ -97,4 +112,31 @@ fn mobile_block(made: Puzzle, pans: [Weight?]) -> Block {
 
     """
   Block { svg, width: drawn.width, height: drawn.height }
+}
+
+// A table with a row for each arm, whose columns are as wide as their longest sums need.
+fn arithmetic(arms: [Working]) -> Block {
+  row_height = 36
+  left_x = 64
+  right_x = left_x + column_width(arms.map(arm => arm.left))
+  total_x = right_x + column_width(arms.map(arm => arm.right))
+  width = total_x + column_width(arms.map(arm => arm.total))
+  var svg: Html = """
+    <g font-size="14" font-weight="bold" fill="{faint}"><text x="10" y="24">Arm</text><text x="{left_x}" y="24">Pull on the left</text><text x="{right_x}" y="24">Pull on the right</text><text x="{total_x}" y="24">Total weight</text></g>
+
+    """
+  for index, arm in arms {
+    fill = if index % 2 == 0 { shade } else { paper }
+    svg.add("""
+      <g class="working" transform="translate(0 {(index + 1) * row_height})"><rect width="{width}" height="{row_height}" rx="6" fill="{fill}"/><g transform="translate(24 18)">{picture.arm_badge(index)}</g><text class="left" x="{left_x}" y="24">{arm.left}</text><text class="right" x="{right_x}" y="24">{arm.right}</text><text class="total" x="{total_x}" y="24">{arm.total}</text></g>
+
+      """)
+  }
+
+  Block { svg, width, height: (arms.size + 1) * row_height }
+}
+
+fn column_width(cells: [Text]) -> Int {
+  longest = cells.map(cell => cell.char_count()).max() else panic("a mobile has an arm")
+  max(200, 9 * longest + 16)
 }

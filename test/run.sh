@@ -5,6 +5,7 @@ set -eu
 "$PROGRAM" 1 2 3 4 5 6 --seed 3
 "$PROGRAM" 1 2 3 4 5 6 --seed 3 --out new/folder
 cmp puzzles/3-puzzle.svg new/folder/3-puzzle.svg
+cmp puzzles/3-key.svg new/folder/3-key.svg
 
 "$PROGRAM" --help > help
 grep -q WEIGHT help
