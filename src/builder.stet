@@ -78,11 +78,32 @@ fn random_arm(branches: [Branch], spacing: Spacing, edit rng: Rng) -> List<Hook>
   rng.shuffle(edit order)
 
   // On a longer string, an arm can pass under its neighbors.
-  drops = order.map(index => if branches[index].mobile is :arm(_) { rng.between(1, 3) } else { 1 })
-  outlines = List.filled_by(order.size, hook => branches[order[hook]].outline.lowered(drops[hook]))
+  var drops =
+    order.map(index => if branches[index].mobile is :arm(_) { rng.between(1, 3) } else { 1 })
+  outlines = order.map(index => branches[index].outline)
   weights = order.map(index => branches[index].weight)
-  positions = lever.balance(weights, layout.min_gaps(outlines, spacing))
+  positions = lever.balance(weights, gaps_needed(outlines, drops, spacing))
+  shorten_strings(edit drops, outlines, positions, spacing)
   List.filled_by(order.size, hook => {
     Hook { position: positions[hook], drop: drops[hook], load: branches[order[hook]].mobile }
   })
+}
+
+fn gaps_needed(loads: [Outline], drops: [Int], spacing: Spacing) -> List<Gap> {
+  layout.min_gaps(List.filled_by(loads.size, hook => loads[hook].lowered(drops[hook])), spacing)
+}
+
+// Raises each load for as long as it stays clear of the others.
+fn shorten_strings(edit drops: List<Int>, loads: [Outline], positions: [Int], spacing: Spacing) {
+  loop {
+    raised = List.filled_by(drops.size, hook => hook).first_where(hook => {
+      var shorter = copy drops
+      shorter[hook] -= 1
+      shorter[hook] >= 1 and every at, gap in gaps_needed(loads, shorter, spacing) {
+        gap <= positions[at + 1] - positions[at]
+      }
+    })
+
+    drops[raised else return] -= 1
+  }
 }

@@ -1,4 +1,4 @@
-import ./samples { level_weight, one_to, weights_from }
+import ./samples { level_weight, one_to, pan_at, weights_from }
 
 type TestSpacing = Int where 1 <= it <= 1_000_000
 
@@ -22,4 +22,12 @@ test "an easy mobile has two hooks on every arm" (seed: Int) {
 
 test "three weights branch" (seed: Int) {
   expect build(one_to(3), :mixed, 1, random.new(seed)).mobile.hook_counts() == [2, 2]
+}
+
+test "a string is only as long as it takes to pass a neighbor" {
+  loads = [layout.outline(:arm([pan_at(-2, 0), pan_at(3, 1)])), layout.outline(:pan(2))]
+  (pan_position, expected_drop) = each((1, 2), (3, 1))
+  var drops: List<Int> = [3, 1]
+  shorten_strings(edit drops, loads, [-1, pan_position], 1)
+  expect drops == [expected_drop, 1]
 }
