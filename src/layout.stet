@@ -20,34 +20,42 @@ pub data Part {
   row: Int,
   x: Int,  // Where its string comes down.
   span: Span,
-  distance: Int?,  // If it's just below a hook, that hook's distance from its pivot.
+  hook_position: Int?,  // If it's just below a hook, that hook's position on its arm.
 }
 
 pub fn parts(mobile: Mobile) -> List<Part> {
   var found = List<Part>()
-  add_parts(edit found, mobile, row: 0, x: 0, drop: 0, distance: none)
+  add_parts(edit found, mobile, row: 0, x: 0, drop: 0, hook_position: none)
   found
 }
 
 // Adds a load that hangs `drop` rows below a hook in `row`, and the string that holds it.
-fn add_parts(edit found: List<Part>, load: Mobile, row: Int, x: Int, drop: Int, distance: Int?) {
+fn add_parts(
+  edit found: List<Part>,
+  load: Mobile,
+  row: Int,
+  x: Int,
+  drop: Int,
+  hook_position: Int?,
+) {
   point = Span { left: x, right: x }
   if drop > 1 {
-    found.push(Part { shape: :string, row: row + 1, x, span: point, distance })
+    found.push(Part { shape: :string, row: row + 1, x, span: point, hook_position })
     return add_parts(edit found, load, row + 1, x, drop - 1, none)
   }
 
   match load {
-    :pan(pan) => found.push(Part { shape: :pan(pan), row: row + drop, x, span: point, distance })
+    :pan(pan) =>
+      found.push(Part { shape: :pan(pan), row: row + drop, x, span: point, hook_position })
     :arm(hooks) => {
       var span = point
       for hook in hooks {
         hook_x = x + hook.position
-        add_parts(edit found, hook.load, row + drop, hook_x, hook.drop, hook.position.abs())
+        add_parts(edit found, hook.load, row + drop, hook_x, hook.drop, hook.position)
         span = span.joined(Span { left: hook_x, right: hook_x })
       }
 
-      found.push(Part { shape: :rod, row: row + drop, x, span, distance })
+      found.push(Part { shape: :rod, row: row + drop, x, span, hook_position })
     }
   }
 }

@@ -12,10 +12,10 @@ fn beside_a_pan(drop: Int, pan_position: Int, pan_drop: Int = 1) -> Mobile {
 }
 
 test "parts hang below their hooks" {
-  expect parts(two_arms()).map(part => (part.shape, part.row, part.x, part.distance)) == [
-    (:pan(0), 2, -4, 2),
+  expect parts(two_arms()).map(part => (part.shape, part.row, part.x, part.hook_position)) == [
+    (:pan(0), 2, -4, -2),
     (:pan(1), 2, -1, 1),
-    (:rod, 1, -2, 2),
+    (:rod, 1, -2, -2),
     (:pan(2), 1, 1, 1),
     (:rod, 0, 0, none),
   ]

@@ -71,6 +71,7 @@ fn awkwardness(draft: Draft, style: Style, spacing: Spacing) -> (Bool, Int) {
   hook_counts = draft.mobile.hook_counts()
   lacks_variety = style is :mixed and not (hook_counts.has(2) and hook_counts.has(3))
   outline = layout.outline(draft.mobile)
-  longest = layout.parts(draft.mobile).filter_map(part => part.distance).max() else panic("no arms")
+  positions = layout.parts(draft.mobile).filter_map(part => part.hook_position)
+  longest = positions.map(position => position.abs()).max() else panic("a mobile has an arm")
   (lacks_variety, outline.span().width() + longest + 2 * outline.rows.size * spacing)
 }

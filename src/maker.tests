@@ -24,7 +24,7 @@ test "a classroom puzzle is compact, has both kinds of arm and needs no clues" {
   made = make(one_to(each(4, 6, 8, 10)), :mixed, 0, each(1..=3))
   expect made.spacing == 1 and made.clue_count() == 0
   expect made.mobile.hook_counts().has(2) and made.mobile.hook_counts().has(3)
-  expect layout.parts(made.mobile).all(part => (part.distance else 0) <= 9)
+  expect layout.parts(made.mobile).all(part => (part.hook_position else 0).abs() <= 9)
 }
 
 test "weights that need long arms get wider pans" {

@@ -9,7 +9,7 @@ import ./mobile { Mobile, Weight }
 const spacing_pixels = 56
 const row_pixels = 96
 const ceiling_pixels = 60
-const min_notch_pixels = 7
+const min_visible_pixels = 7  // Points that are closer than this are hard to tell apart.
 
 pub const ink = "#2b2d42"
 pub const paper = "#ffffff"
@@ -31,7 +31,7 @@ pub fn draw(mobile: Mobile, spacing: Spacing, pans: [Weight?]) -> Picture {
       }
     }
 
-    tag: Html = if part.distance is some(distance) { distance_tag(distance) } else { "" }
+    tag: Html = if part.hook_position is some(at) { distance_tag(at, spacing) } else { "" }
     svg.add("""
       <g class="part" transform="translate({pixels(part.x, spacing)} {part.row * row_pixels})">{shape}{tag}</g>
 
@@ -50,6 +50,10 @@ pub fn draw(mobile: Mobile, spacing: Spacing, pans: [Weight?]) -> Picture {
 
 fn pixels(units: Int, spacing: Spacing) -> F64 { F64(units * spacing_pixels) / F64(spacing) }
 
+fn is_visible(units: Int, spacing: Spacing) -> Bool {
+  units * spacing_pixels >= min_visible_pixels * spacing
+}
+
 fn ceiling() -> Html {
   """
     <path d="M-26 -68h52q0 14-26 14t-26-14z" fill="{ink}"/>
@@ -64,10 +68,19 @@ fn string_down_to(y: Int, from: Int = -row_pixels) -> Html {
     """
 }
 
-fn distance_tag(distance: Int) -> Html {
-  label = "{distance}"
+// On a long arm, a hook can look as if it's right under the pivot. Then an arrow gives its side.
+fn distance_tag(position: Int, spacing: Spacing) -> Html {
+  distance = position.abs()
+  label = if is_visible(distance, spacing) {
+    "{distance}"
+  } else if position < 0 {
+    "◄{distance}"
+  } else {
+    "{distance}►"
+  }
+
   size = font_size(label, 14, 42)
-  width = 12 + label.size * size * 3 / 5
+  width = 12 + text_width(label) * size / 5
   """
     <g transform="translate(0 {24 - row_pixels})"><rect x="{-width / 2}" y="-10" width="{width}" height="20" rx="10" fill="{paper}" stroke="#9aa0b1"/><text class="distance" y="{size / 3 + 1}" font-size="{size}" text-anchor="middle">{label}</text></g>
     """
@@ -89,15 +102,20 @@ pub fn weight_block(weight: Weight) -> Html {
     """
 }
 
-// The largest size, up to `usual`, at which these digits fit in `width`.
-fn font_size(digits: Str, usual: Int, width: Int) -> Int {
-  min(usual, width * 5 / (3 * digits.size))
+// The largest size, up to `usual`, at which the label fits in `width`.
+fn font_size(label: Str, usual: Int, width: Int) -> Int {
+  min(usual, width * 5 / text_width(label))
+}
+
+// An estimate, in fifths of the font's size.
+fn text_width(label: Str) -> Int {
+  label.char_list().sum(char => if char.is_digit() { 3 } else { 5 })
 }
 
 fn rod(part: Part, spacing: Spacing, arm: Size) -> Html {
   (left, right) = (part.span.left - part.x, part.span.right - part.x)
   var notches = List<Html>()
-  if spacing * min_notch_pixels <= spacing_pixels {
+  if is_visible(1, spacing) {
     for unit in left..=right {
       notches.push("""
         <circle cx="{pixels(unit, spacing)}" r="2" fill="{paper}"/>
