@@ -1,0 +1,164 @@
+#!/usr/bin/env python3
+"""Runs $PROGRAM, rebuilds each mobile from the lines and labels of its SVG, and checks the rules.
+
+It shares nothing with the program, so it also covers the drawing, which isn't proved.
+"""
+import itertools
+import math
+import os
+import re
+import subprocess
+import xml.etree.ElementTree as ElementTree
+from fractions import Fraction
+
+PAN_RADIUS = 25
+ROD_RADIUS = 4.5
+
+
+def of_class(element, name):
+    return [each for each in element.iter() if each.get("class") == name]
+
+
+def label(element, name):
+    found = of_class(element, name)
+    return found[0].text if found else None
+
+
+class Part:
+    """A pan, a rod or a length of string, each of which hangs by a string from `top`."""
+
+    def __init__(self, group):
+        self.x, self.y = map(Fraction, re.findall(r"[-\d.]+", group.get("transform")))
+        self.top = self.y + Fraction(of_class(group, "string")[0].get("y1"))
+        self.tag = label(group, "distance")
+        self.name = label(group, "arm")
+        self.is_pan = bool(of_class(group, "pan"))
+        self.weight = int(label(group, "weight") or 0)
+        self.below = []
+        self.left = self.right = self.x
+        if self.name:
+            rod = of_class(group, "rod")[0]
+            self.left, self.right = (self.x + Fraction(rod.get(end)) for end in ("x1", "x2"))
+
+    def radius(self):
+        return PAN_RADIUS if self.is_pan else ROD_RADIUS
+
+
+def read_mobile(page):
+    """Ties each part to the one that its string touches. Returns the top arm and the pans."""
+    parts = [Part(group) for group in of_class(page, "part")]
+    rows = {}
+    for part in sorted(parts, key=lambda part: part.left):
+        rows.setdefault(part.y, []).append(part)
+
+    for row in rows.values():
+        for a, b in zip(row, row[1:]):
+            assert a.right + a.radius() < b.left - b.radius(), "two parts collide"
+        for part in row if row[0].y > 0 else []:
+            [holder] = [each for each in rows[part.top] if each.left <= part.x <= each.right]
+            assert not holder.is_pan and bool(holder.name) == bool(part.tag)
+            holder.below.append(part)
+
+    units = set()
+    for rod in (part for part in parts if part.name):
+        assert (rod.below[0].x, rod.below[-1].x) == (rod.left, rod.right)
+        rod.hooks = []
+        for part in rod.below:
+            distance = int(part.tag.strip("◄►"))
+            offset = part.x - rod.x
+            assert abs(offset) >= 7 or ("◄" if offset < 0 else "►") in part.tag, "which side?"
+            units.add(abs(offset) / distance)
+            while not (part.name or part.is_pan):
+                [part] = part.below
+            rod.hooks.append((distance if offset > 0 else -distance, part))
+    assert math.isclose(min(units), max(units)), "the arms aren't to one scale"
+
+    [top] = rows[0]
+    return top, [part for part in parts if part.is_pan]
+
+
+def shape(load):
+    return "pan" if load.is_pan else [(position, shape(part)) for position, part in load.hooks]
+
+
+def level_weight(load):
+    """Returns the total weight, or None if any arm tilts."""
+    if load.is_pan:
+        return load.weight
+    total = pull = 0
+    for position, part in load.hooks:
+        weight = level_weight(part)
+        if weight is None:
+            return None
+        total += weight
+        pull += weight * position
+    return total if pull == 0 else None
+
+
+def expected_working(arm):
+    rows = {}
+    for _, part in arm.hooks:
+        if part.name:
+            rows.update(expected_working(part))
+
+    def side(sign):
+        loads = [(level_weight(p), p.name, at * sign) for at, p in arm.hooks if at * sign > 0]
+        terms = [f"{w} ({name}) × {d}" if name else f"{w} × {d}" for w, name, d in loads]
+        return f"{' + '.join(terms)} = {sum(w * d for w, _, d in loads)}"
+
+    weights = [level_weight(part) for _, part in arm.hooks]
+    rows[arm.name] = [side(-1), side(1), f"{' + '.join(map(str, weights))} = {sum(weights)}"]
+    return rows
+
+
+def check(weights, seed, *options):
+    print("checking", weights[:10], seed, options)
+    arguments = [*map(str, weights), "--seed", str(seed), *options]
+    summary = subprocess.check_output([os.environ["PROGRAM"], *arguments], text=True)
+    puzzle, key = (ElementTree.parse(path).getroot() for path in summary.splitlines()[1:])
+    (top, pans), (key_top, key_pans) = read_mobile(puzzle), read_mobile(key)
+
+    assert shape(top) == shape(key_top)
+    answer = [pan.weight for pan in key_pans]
+    assert sorted(answer) == sorted(weights)
+    assert level_weight(key_top) == sum(weights)
+    assert expected_working(key_top) == {
+        label(row, "arm"): [label(row, column) for column in ("left", "right", "total")]
+        for row in of_class(key, "working")
+    }
+
+    clues = {pan.weight for pan in pans if pan.weight}
+    tray = [(int(label(g, "weight")), bool(of_class(g, "used"))) for g in of_class(puzzle, "tray")]
+    assert tray == [(weight, weight in clues) for weight in sorted(weights)]
+    assert f"with {len(clues)} revealed" in summary
+    assert all(pan.weight in (0, weight) for pan, weight in zip(pans, answer))
+
+    empty = [pan for pan in pans if not pan.weight]
+    if len(empty) <= 8:
+        solutions = []
+        for order in itertools.permutations(set(weights) - clues):
+            for pan, weight in zip(empty, order):
+                pan.weight = weight
+            if level_weight(top):
+                solutions.append([pan.weight for pan in pans])
+        assert solutions == [answer]
+
+
+def one_to(count):
+    return list(range(1, count + 1))
+
+
+for count in range(2, 9):
+    for seed in range(3):
+        check(one_to(count), seed)
+        check(one_to(count), seed, "--easy")
+check(one_to(12), 1, "--hints", "4")
+check([100, 50, 20, 10, 5, 2, 1], 1)
+check([17, 23, 101, 250, 999, 64], 1)
+
+# The extremes: the longest arm, the widest spread of weights, and the most weights.
+check([1, 999_999], 1)
+check([2**power for power in range(19)], 1)
+check([100_003, 200_017, 54_321, 7, 333_333, 99, 12_345], 5)
+check(one_to(1413), 1)
+check(one_to(1413), 1, "--easy")
