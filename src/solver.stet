@@ -72,7 +72,6 @@ fn search(
 
   next = pans.find(none) else return compare(answer, pans)
   for at, weight in spare {
-    invariant pans == old pans
     invariant every other: [Weight] {
       if is_reachable(other, mobile, old pans, spare) and spare[..at].has(other[next]) {
         other == answer
@@ -84,14 +83,8 @@ fn search(
 
     pans[next] = weight
     rest = spare.filter(each => each != weight)
-    prove every other: [Weight] {
-      if is_reachable(other, mobile, old pans, spare) and other[next] == weight {
-        is_reachable(other, mobile, pans, rest)
-      }
-    }
-
     verdict: Verdict = if mobile.weigh(pans) is :tilted {
-      :unique
+      :unique  // No placement at all starts this way.
     } else {
       search(mobile, answer, edit pans, rest, edit tries_left)
     }
