@@ -13,3 +13,17 @@
 4. No rod, string or pan runs into another, and every distance is drawn to the same scale.
 5. The puzzle sheet gives away no weight but those that it reveals on purpose.
 6. The key shows the same mobile as the puzzle, and its arithmetic is right.
+
+## Other rules
+- A mobile with one solution is preferred to revealing a weight. One is revealed only if none of the
+  eight best-looking mobiles is shown to have just one.
+- The solver's work is bounded. If it can't finish, which starts at about 40 weights, more weights
+  are revealed until it can. So a very large puzzle may reveal more than it strictly needs to.
+- Two weights make a single arm. Three or more always branch.
+- No load hangs from a pivot itself. If one is too near to see its side, its tag has an arrow.
+- A rod has a dot at each unit of length, unless the units are too small to tell apart.
+- Arms are lettered from the bottom up, so the key's working only uses totals from earlier lines.
+- The order in which the weights are given makes no difference.
+- `--hints` has to leave at least one pan empty.
+- Sheets with the same number in the same folder are replaced. If saving fails, there may be a key
+  with no puzzle, but never a puzzle beside the wrong key.
