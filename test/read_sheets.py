@@ -8,37 +8,29 @@ import math
 import os
 import re
 import subprocess
-import xml.etree.ElementTree as ElementTree
 from fractions import Fraction
+
+import ink
 
 PAN_RADIUS = 25
 ROD_RADIUS = 4.5
-
-
-def of_class(element, name):
-    return [each for each in element.iter() if each.get("class") == name]
-
-
-def label(element, name):
-    found = of_class(element, name)
-    return found[0].text if found else None
 
 
 class Part:
     """A pan, a rod or a length of string, each of which hangs by a string from `top`."""
 
     def __init__(self, group):
-        self.x, self.y = map(Fraction, re.findall(r"[-\d.]+", group.get("transform")))
-        self.top = self.y + Fraction(of_class(group, "string")[0].get("y1"))
-        self.tag = label(group, "distance")
-        self.name = label(group, "arm")
-        self.is_pan = bool(of_class(group, "pan"))
-        self.weight = int(label(group, "weight") or 0)
+        self.x, self.y = map(Fraction, re.findall(r"[-\d.]+", group.attributes["transform"]))
+        self.top = self.y + Fraction(group.of_class("string")[0].attributes["y1"])
+        self.tag = group.label("distance")
+        self.name = group.label("arm")
+        self.is_pan = bool(group.of_class("pan"))
+        self.weight = int(group.label("weight") or 0)
         self.below = []
         self.left = self.right = self.x
         if self.name:
-            rod = of_class(group, "rod")[0]
-            self.left, self.right = (self.x + Fraction(rod.get(end)) for end in ("x1", "x2"))
+            rod = group.of_class("rod")[0]
+            self.left, self.right = (self.x + Fraction(rod.attributes[end]) for end in ("x1", "x2"))
 
     def radius(self):
         return PAN_RADIUS if self.is_pan else ROD_RADIUS
@@ -46,7 +38,7 @@ class Part:
 
 def read_mobile(page):
     """Ties each part to the one that its string touches. Returns the top arm and the pans."""
-    parts = [Part(group) for group in of_class(page, "part")]
+    parts = [Part(group) for group in page.of_class("part")]
     rows = {}
     for part in sorted(parts, key=lambda part: part.left):
         rows.setdefault(part.y, []).append(part)
@@ -111,11 +103,34 @@ def expected_working(arm):
     return rows
 
 
+def check_page(page):
+    """Everything is on the paper, and the heading, the mobile and the rest keep off each other."""
+    paper, *blocks = page.children
+    assert paper.box == tuple(map(float, page.attributes["viewBox"].split()))
+    for block in blocks:
+        assert paper.box.holds(block.box), "something is off the page"
+    for upper, lower in zip(blocks, blocks[1:]):
+        assert upper.box.bottom < lower.box.top, "two blocks of the page overlap"
+
+    # A table's cells and the tray's weights stay on their background, and in order.
+    for row in page.of_class("working"):
+        background, *cells = row.children
+        assert all(background.box.holds(cell.box) for cell in cells), "a sum overflows its row"
+        assert all(a.box.right < b.box.left for a, b in zip(cells, cells[1:])), "two sums overlap"
+    for block in blocks:
+        if block.of_class("tray"):
+            background, *weights = block.children
+            assert all(background.box.holds(each.box) for each in weights), "off the tray"
+            assert not any(a.box.overlaps(b.box) for a, b in zip(weights, weights[1:]))
+
+
 def check(weights, seed, *options):
     print("checking", weights[:10], seed, options)
     arguments = [*map(str, weights), "--seed", str(seed), *options]
     summary = subprocess.check_output([os.environ["PROGRAM"], *arguments], text=True)
-    puzzle, key = (ElementTree.parse(path).getroot() for path in summary.splitlines()[1:])
+    puzzle, key = (ink.read(path) for path in summary.splitlines()[1:])
+    check_page(puzzle)
+    check_page(key)
     (top, pans), (key_top, key_pans) = read_mobile(puzzle), read_mobile(key)
 
     assert shape(top) == shape(key_top)
@@ -123,12 +138,12 @@ def check(weights, seed, *options):
     assert sorted(answer) == sorted(weights)
     assert level_weight(key_top) == sum(weights)
     assert expected_working(key_top) == {
-        label(row, "arm"): [label(row, column) for column in ("left", "right", "total")]
-        for row in of_class(key, "working")
+        row.label("arm"): [row.label(column) for column in ("left", "right", "total")]
+        for row in key.of_class("working")
     }
 
     clues = {pan.weight for pan in pans if pan.weight}
-    tray = [(int(label(g, "weight")), bool(of_class(g, "used"))) for g in of_class(puzzle, "tray")]
+    tray = [(int(g.label("weight")), bool(g.of_class("used"))) for g in puzzle.of_class("tray")]
     assert tray == [(weight, weight in clues) for weight in sorted(weights)]
     assert f"with {len(clues)} revealed" in summary
     assert all(pan.weight in (0, weight) for pan, weight in zip(pans, answer))
