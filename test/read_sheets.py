@@ -6,50 +6,87 @@ It shares nothing with the program, so it also covers the drawing, which isn't p
 import itertools
 import math
 import os
-import re
+import random
 import subprocess
-from fractions import Fraction
 
 import ink
 
-PAN_RADIUS = 25
-ROD_RADIUS = 4.5
-
 
 class Part:
-    """A pan, a rod or a length of string, each of which hangs by a string from `top`."""
+    """A pan, a rod or a length of string, each of which hangs by a string from (x, top)."""
 
     def __init__(self, group):
-        self.x, self.y = map(Fraction, re.findall(r"[-\d.]+", group.attributes["transform"]))
-        self.top = self.y + Fraction(group.of_class("string")[0].attributes["y1"])
+        [self.string] = group.of_class("string")
+        (self.x, self.top), (end_x, self.end) = self.string.points
+        assert end_x == self.x and self.top < self.end, "a string doesn't hang straight down"
+        self.shapes = [each for each in group.walk() if each.tag != "g"]
+        self.box = group.box
         self.tag = group.label("distance")
         self.name = group.label("arm")
         self.is_pan = bool(group.of_class("pan"))
         self.weight = int(group.label("weight") or 0)
         self.below = []
-        self.left = self.right = self.x
-        if self.name:
-            rod = group.of_class("rod")[0]
-            self.left, self.right = (self.x + Fraction(rod.attributes[end]) for end in ("x1", "x2"))
 
-    def radius(self):
-        return PAN_RADIUS if self.is_pan else ROD_RADIUS
+        # Other parts can hang from it at height `y`, between `left` and `right`.
+        self.left, self.right, self.y = self.x, self.x, self.end
+        if self.name:
+            [self.rod] = group.of_class("rod")
+            (self.left, self.y), (self.right, right_y) = self.rod.points
+            assert self.y == right_y, "a rod isn't level"
+
+        self.check_fittings(group)
+
+    def check_fittings(self, group):
+        """A tag is on the string, the load is at its end, and a weight fits in its pan."""
+        load = [each for each in group.children if each is not self.string]
+        if self.tag:
+            tag = load.pop()
+            assert tag.label("distance") and tag.children[0].box.holds(tag.box), "a tag overflows"
+            assert tag.box.left < self.x < tag.box.right and self.top < tag.box.top
+            assert tag.box.bottom < min([self.end] + [each.box.top for each in load]), "a low tag"
+        if load:
+            assert any(each.box.holds((self.x, self.end) * 2) for each in load), "it hangs on air"
+        if self.weight:
+            frame, *block, _dish = load[0].children
+            assert all(frame.box.holds(each.box) for each in block), "a weight sticks out"
+            assert block[-2].box.holds(block[-1].box), "a weight's number overflows"
+
+
+# From all the sheets: how far parts stick out sideways, and how far apart neighbors hang.
+overhangs, gaps = set(), set()
+
+
+def check_nothing_collides(parts):
+    """No two parts have ink in the same place, except where a string is tied to its rod."""
+    overhangs.update(max(part.left - part.box.left, part.box.right - part.right) for part in parts)
+    by_row = sorted(parts, key=lambda part: (part.top, part.left))
+    gaps.update(b.left - a.right for a, b in zip(by_row, by_row[1:]) if a.top == b.top)
+
+    nearby = []
+    for part in sorted(parts, key=lambda part: part.box.left):
+        nearby = [other for other in nearby if other.box.right > part.box.left]
+        for other in (other for other in nearby if other.box.overlaps(part.box)):
+            upper, lower = sorted([part, other], key=lambda each: each.top)
+            for a, b in itertools.product(upper.shapes, lower.shapes):
+                is_knot = b is lower.string and lower in upper.below and upper.name
+                is_knot = is_knot and upper.rod.box.holds(a.box)
+                assert is_knot or not a.box.overlaps(b.box), f"{a.box} runs into {b.box}"
+        nearby.append(part)
 
 
 def read_mobile(page):
     """Ties each part to the one that its string touches. Returns the top arm and the pans."""
     parts = [Part(group) for group in page.of_class("part")]
-    rows = {}
-    for part in sorted(parts, key=lambda part: part.left):
-        rows.setdefault(part.y, []).append(part)
+    top, *hanging = sorted(parts, key=lambda part: (part.top, part.x))
+    holders = {}
+    for part in (part for part in parts if not part.is_pan):
+        holders.setdefault(part.y, []).append(part)
 
-    for row in rows.values():
-        for a, b in zip(row, row[1:]):
-            assert a.right + a.radius() < b.left - b.radius(), "two parts collide"
-        for part in row if row[0].y > 0 else []:
-            [holder] = [each for each in rows[part.top] if each.left <= part.x <= each.right]
-            assert not holder.is_pan and bool(holder.name) == bool(part.tag)
-            holder.below.append(part)
+    for part in hanging:
+        [holder] = [each for each in holders[part.top] if each.left <= part.x <= each.right]
+        assert bool(holder.name) == bool(part.tag)
+        holder.below.append(part)
+    check_nothing_collides(parts)
 
     units = set()
     for rod in (part for part in parts if part.name):
@@ -65,7 +102,6 @@ def read_mobile(page):
             rod.hooks.append((distance if offset > 0 else -distance, part))
     assert math.isclose(min(units), max(units)), "the arms aren't to one scale"
 
-    [top] = rows[0]
     return top, [part for part in parts if part.is_pan]
 
 
@@ -171,9 +207,17 @@ check(one_to(12), 1, "--hints", "4")
 check([100, 50, 20, 10, 5, 2, 1], 1)
 check([17, 23, 101, 250, 999, 64], 1)
 
+# Uneven weights need long arms, which get smaller units and wider tags.
+dice = random.Random(1)
+for seed in range(40):
+    heaviest = dice.choice([20, 50, 200, 5_000, 140_000])
+    check(dice.sample(range(1, heaviest), dice.randint(2, 7)), seed)
+
 # The extremes: the longest arm, the widest spread of weights, and the most weights.
 check([1, 999_999], 1)
 check([2**power for power in range(19)], 1)
 check([100_003, 200_017, 54_321, 7, 333_333, 99, 12_345], 5)
 check(one_to(1413), 1)
 check(one_to(1413), 1, "--easy")
+
+assert 2 * max(overhangs) < min(gaps), "the widest parts would collide if they were neighbors"
