@@ -36,6 +36,9 @@ class Box(NamedTuple):
     right: float
     bottom: float
 
+    def middle(self):
+        return (self.left + self.right) / 2, (self.top + self.bottom) / 2
+
     def holds(self, other):
         return around([self, other]) == self
 

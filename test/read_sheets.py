@@ -11,6 +11,8 @@ import subprocess
 
 import ink
 
+MIN_VISIBLE = 7  # Points that are fewer pixels apart are too close to tell apart.
+
 
 class Part:
     """A pan, a rod or a length of string, each of which hangs by a string from (x, top)."""
@@ -33,6 +35,9 @@ class Part:
             [self.rod] = group.of_class("rod")
             (self.left, self.y), (self.right, right_y) = self.rod.points
             assert self.y == right_y, "a rod isn't level"
+            [self.pointer] = [each for each in group.children if each.tag == "path"]
+            [self.letter] = group.of_class("arm")
+            self.dots = [each for each in group.children if each.tag == "circle"]
 
         self.check_fittings(group)
 
@@ -74,6 +79,21 @@ def check_nothing_collides(parts):
         nearby.append(part)
 
 
+def check_marks(rod, unit):
+    """The pivot is marked where the distances start, and the dots count them off."""
+    tip_x, tip_y = max(rod.pointer.points, key=lambda point: point[1])
+    assert rod.rod.box.holds((tip_x, tip_y) * 2), "the pointer doesn't touch its rod"
+    assert tip_x == rod.x == rod.pointer.box.middle()[0], "the pointer isn't at the pivot"
+    assert math.isclose(rod.letter.box.middle()[0], tip_x), "the letter isn't over the pivot"
+
+    positions = range(rod.hooks[0][0], rod.hooks[-1][0] + 1) if unit >= MIN_VISIBLE else []
+    assert len(rod.dots) == len(positions), "there isn't a dot for each unit"
+    for dot, position in zip(rod.dots, positions):
+        assert math.dist(dot.box.middle(), (tip_x + position * unit, rod.y)) < 1e-6, "a stray dot"
+        assert rod.shapes.index(dot) > rod.shapes.index(rod.rod), "a dot is behind its rod"
+        assert dot.style["fill"] != rod.rod.style["stroke"] and rod.rod.box.holds(dot.box)
+
+
 def read_mobile(page):
     """Ties each part to the one that its string touches. Returns the top arm and the pans."""
     parts = [Part(group) for group in page.of_class("part")]
@@ -89,18 +109,22 @@ def read_mobile(page):
     check_nothing_collides(parts)
 
     units = set()
-    for rod in (part for part in parts if part.name):
+    rods = [part for part in parts if part.name]
+    for rod in rods:
         assert (rod.below[0].x, rod.below[-1].x) == (rod.left, rod.right)
         rod.hooks = []
         for part in rod.below:
             distance = int(part.tag.strip("◄►"))
             offset = part.x - rod.x
-            assert abs(offset) >= 7 or ("◄" if offset < 0 else "►") in part.tag, "which side?"
+            arrowed = f"◄{distance}" if offset < 0 else f"{distance}►"
+            assert part.tag == (arrowed if abs(offset) < MIN_VISIBLE else f"{distance}")
             units.add(abs(offset) / distance)
             while not (part.name or part.is_pan):
                 [part] = part.below
             rod.hooks.append((distance if offset > 0 else -distance, part))
     assert math.isclose(min(units), max(units)), "the arms aren't to one scale"
+    for rod in rods:
+        check_marks(rod, min(units))
 
     return top, [part for part in parts if part.is_pan]
 
