@@ -20,6 +20,8 @@ Options is cli.Cli { weights as "WEIGHT", out as "-o --out FOLDER" }
 const random_seeds = 1_000_000
 
 fn main() -> u8 {
+  claim never uses files except [save_sheets]
+
   options = cli.read<Options>("hang-the-weights") catch e { return cli.report(e) }
   seed = options.seed else Random.below(random_seeds)
   made = maker.make(options.weights, if options.easy { :easy } else { :mixed }, options.hints, seed)
@@ -30,19 +32,30 @@ fn main() -> u8 {
   0
 }
 
+fn puzzle_file(folder: Path, seed: Int) -> Path { "{folder}/{seed}-puzzle.svg" }
+
+fn key_file(folder: Path, seed: Int) -> Path { "{folder}/{seed}-key.svg" }
+
 fn save_sheets(made: Puzzle, seed: Int, folder: Path) {
-  puzzle_file: Path = "{folder}/{seed}-puzzle.svg"
-  key_file: Path = "{folder}/{seed}-key.svg"
+  // Each file gets its own sheet, and the puzzle's is drawn from the question alone.
+  claim before io.save(path, contents, _) {
+    (path == key_file(folder, seed) and contents == sheet.key_page(made, seed).bytes)
+      or (path == puzzle_file(folder, seed)
+        and contents == sheet.puzzle_page(made.question(), seed).bytes)
+  }
+
+  claim never uses files except [io.make_folders, io.remove, io.save]
+
   io.make_folders(folder)
 
   // An earlier puzzle with this number goes first, so that it's never left beside the new key.
-  io.remove(puzzle_file)
-  io.save(key_file, sheet.key_page(made, seed))
-  io.save(puzzle_file, sheet.puzzle_page(made, seed))
+  io.remove(puzzle_file(folder, seed))
+  io.save(key_file(folder, seed), sheet.key_page(made, seed))
+  io.save(puzzle_file(folder, seed), sheet.puzzle_page(made.question(), seed))
 
   arms = made.mobile.hook_counts().size.with_noun("arm", "arms")
   Console.print(
     "No. {seed}: {made.weights.size} weights on {arms}, with {made.clue_count()} revealed"
   )
-  Console.print("{puzzle_file}\n{key_file}")
+  Console.print("{puzzle_file(folder, seed)}\n{key_file(folder, seed)}")
 }

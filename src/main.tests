@@ -12,7 +12,7 @@ test "the sheets are saved under the puzzle's number" with scenarios {
     }
 
     made = maker.make([1, 2, 3, 4], :easy, 1, 7)
-    expect read_file("puzzles/7-puzzle.svg") == sheet.puzzle_page(made, 7)
+    expect read_file("puzzles/7-puzzle.svg") == sheet.puzzle_page(made.question(), 7)
     expect read_file("puzzles/7-key.svg") == sheet.key_page(made, 7)
   })
 }

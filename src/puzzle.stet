@@ -35,6 +35,14 @@ pub type Puzzle {
 
   claim layout.nothing_collides(layout.parts(@mobile), @spacing)
 
+// All that a student may see. The puzzle sheet is drawn from this, so it has no answer to leak.
+pub data Question {
+  weights: List<Weight>,  // From the lightest up, since any other order could be a hint.
+  mobile: Mobile,
+  spacing: Spacing,
+  clues: List<Weight?>,
+}
+
 // The draft breaks one of the rules, which means that the builder has a bug.
 pub type BadDraft = wrong_weights | wrong_pans | out_of_balance | collision
 
@@ -73,6 +81,13 @@ pub fn Puzzle.new(
       }
     }
   }
+}
+
+pub fn Puzzle.question(self) -> Question {
+  claim result.weights == @weights.sorted() and result.clues == @clues
+  claim result.mobile == @mobile and result.spacing == @spacing
+
+  Question { weights: @weights.sorted(), mobile: @mobile, spacing: @spacing, clues: @clues }
 }
 
 pub fn Puzzle.clue_count(self) -> Size { @clues.count(clue => clue is not none) }

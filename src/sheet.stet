@@ -2,7 +2,7 @@
 import markup
 import ./mobile { Weight }
 import ./picture { ink, paper }
-import ./puzzle { Puzzle }
+import ./puzzle { Puzzle, Question }
 import ./working { Working }
 
 const margin = 48
@@ -13,7 +13,7 @@ const shade = "#f3f1ea"
 // A strip of a page, which is drawn with (0, 0) at its top left, and is centered on the page.
 data Block { svg: Html, width: Int, height: Int }
 
-pub fn puzzle_page(made: Puzzle, seed: Int) -> Text {
+pub fn puzzle_page(question: Question, seed: Int) -> Text {
   instructions = heading("Hang the Weights", seed, [
     "Put one weight in each pan, using each weight once, so that every arm balances at its pivot.",
     "A load's pull is its weight × its distance from the pivot, which is on its tag. An arm balances",
@@ -21,7 +21,11 @@ pub fn puzzle_page(made: Puzzle, seed: Int) -> Text {
     "all the weights below it. Rods, strings and pans weigh nothing.",
   ])
 
-  page([instructions, tray(made.weights, made.clues), mobile_block(made, made.clues)])
+  page([
+    instructions,
+    tray(question.weights, question.clues),
+    mobile_block(question, question.clues),
+  ])
 }
 
 pub fn key_page(made: Puzzle, seed: Int) -> Text {
@@ -32,7 +36,7 @@ pub fn key_page(made: Puzzle, seed: Int) -> Text {
 
   page([
     explanation,
-    mobile_block(made, made.answer.map(weight => some(weight))),
+    mobile_block(made.question(), made.answer.map(weight => some(weight))),
     arithmetic(working.for_each_arm(made.mobile, made.answer)),
   ])
 }
@@ -76,7 +80,7 @@ fn heading(title: Str, seed: Int, lines: [Str]) -> Block {
   Block { svg, width: min_content_width, height: 56 + 23 * lines.size }
 }
 
-// The weights to hang, from the lightest up. Those that are already in a pan are crossed off.
+// The weights to hang. Those that are already in a pan are crossed off.
 fn tray(weights: [Weight], clues: [Weight?]) -> Block {
   (step, per_row) = (52, 13)
   width = min(weights.size, per_row) * step + 32
@@ -85,7 +89,7 @@ fn tray(weights: [Weight], clues: [Weight?]) -> Block {
     <rect width="{width}" height="{height}" rx="12" fill="{shade}"/>
 
     """
-  for index, weight in weights.sorted() {
+  for index, weight in weights {
     (x, y) = (16 + step / 2 + index % per_row * step, (index / per_row + 1) * step)
     cross: Html = if clues.has(weight) {
       """
@@ -104,8 +108,8 @@ fn tray(weights: [Weight], clues: [Weight?]) -> Block {
   Block { svg, width, height }
 }
 
-fn mobile_block(made: Puzzle, pans: [Weight?]) -> Block {
-  drawn = picture.draw(made.mobile, made.spacing, pans)
+fn mobile_block(question: Question, pans: [Weight?]) -> Block {
+  drawn = picture.draw(question.mobile, question.spacing, pans)
   svg: Html = """
     <g transform="translate({-drawn.left} {-drawn.top})">
     {drawn.svg}</g>

@@ -184,6 +184,36 @@ def check_page(page):
             assert not any(a.box.overlaps(b.box) for a, b in zip(weights, weights[1:]))
 
 
+# The markup of each kind of thing that has to look the same on every puzzle sheet.
+looks = {}
+
+
+def markup(element):
+    return element.tag, element.attributes, element.text, list(map(markup, element.children))
+
+
+def check_gives_nothing_away(puzzle, seed):
+    """The only writing is the labels and the usual heading, and no pan or weight is marked."""
+    _paper, heading, tray, mobile = puzzle.children
+    title, number, *rest = heading.children
+    assert number.text == f"No. {seed}"
+    seen = [("heading", [markup(each) for each in [title, *rest]])]
+
+    # What these labels say is compared with the key.
+    labels = [each for name in ("distance", "arm", "weight") for each in mobile.of_class(name)]
+    assert set(labels) == {each for each in mobile.walk() if each.tag == "text"}
+    seen += [("pan", markup(pan)) for pan in mobile.of_class("pan") if not pan.label("weight")]
+
+    _background, *weights = tray.children
+    for weight in weights:
+        ring, block, text, *cross = weight.children
+        assert [text] == weight.of_class("weight") and cross == weight.of_class("used")
+        seen.append(("weight", [markup(ring), markup(block), text.style["fill"]]))
+
+    for kind, look in seen:
+        assert looks.setdefault(kind, look) == look, f"a {kind} differs from the others"
+
+
 def check(weights, seed, *options):
     print("checking", weights[:10], seed, options)
     arguments = [*map(str, weights), "--seed", str(seed), *options]
@@ -191,6 +221,7 @@ def check(weights, seed, *options):
     puzzle, key = (ink.read(path) for path in summary.splitlines()[1:])
     check_page(puzzle)
     check_page(key)
+    check_gives_nothing_away(puzzle, seed)
     (top, pans), (key_top, key_pans) = read_mobile(puzzle), read_mobile(key)
 
     assert shape(top) == shape(key_top)
@@ -205,6 +236,7 @@ def check(weights, seed, *options):
     clues = {pan.weight for pan in pans if pan.weight}
     tray = [(int(g.label("weight")), bool(g.of_class("used"))) for g in puzzle.of_class("tray")]
     assert tray == [(weight, weight in clues) for weight in sorted(weights)]
+    assert len(puzzle.of_class("weight")) == len(weights) + len(clues)
     assert f"with {len(clues)} revealed" in summary
     assert all(pan.weight in (0, weight) for pan, weight in zip(pans, answer))
 
