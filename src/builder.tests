@@ -12,6 +12,7 @@ test "a draft uses each weight once, balances and has no collisions" (
   draft = build(weights, style, spacing, random.new(seed))
   expect draft.answer.sorted() == weights.sorted()
   expect draft.mobile.pans().sorted() == List.filled_by(weights.size, pan => Size(pan))
+  expect draft.mobile.is_well_formed()
   expect level_weight(draft.mobile, draft.answer) == weights.sum()
   expect layout.nothing_collides(layout.parts(draft.mobile), spacing)
 }

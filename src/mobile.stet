@@ -12,9 +12,11 @@ pub type Weight = Int where 1 <= it <= max_total, "a weight is a whole number fr
 // An arm lists its hooks from left to right.
 pub type Mobile = pan(Size) | arm(List<Hook>)
 
+pub type Drop = Int where it >= 1
+
 pub data Hook {
-  position: Int,  // The distance from the pivot, which is negative on the left.
-  drop: Int = 1,  // How many rows below the arm the load hangs.
+  position: Int,   // The distance from the pivot, which is negative on the left.
+  drop: Drop = 1,  // How many rows below the arm the load hangs.
   load: Mobile,
 }
 
@@ -43,6 +45,16 @@ pub spec fn balances(mobile: Mobile, placement: [Weight]) -> Bool {
   }
 }
 
+// Every arm has two or three hooks, in order from left to right, and none is at its pivot.
+pub spec fn well_formed(mobile: Mobile) -> Bool {
+  :arm(hooks) = mobile else return true
+  2 <= hooks.size <= 3
+    and every at in 1..hooks.size { hooks[at - 1].position < hooks[at].position }
+    and every hook in hooks {
+      hook.position != 0 and hook.drop >= 1 and well_formed(hook.load)
+    }
+}
+
 // The placement keeps every weight that's already in a pan.
 pub spec fn completes(placement: [Weight], pans: [Weight?]) -> Bool {
   placement.size == pans.size
@@ -60,6 +72,19 @@ pub fn Mobile.pans(self) -> List<Size> {
       pans
     }
   }
+}
+
+pub fn Mobile.is_well_formed(self) -> Bool {
+  claim result == well_formed(self)
+
+  :arm(hooks) = self else return true
+  if hooks.size is not 2 | 3 { return false }
+  for at, hook in hooks {
+    is_in_order = at == 0 or hooks[at - 1].position < hook.position
+    if hook.position == 0 or not is_in_order or not hook.load.is_well_formed() { return false }
+  }
+
+  true
 }
 
 // What can be told about a mobile whose pans may not all be filled.

@@ -2,7 +2,7 @@
 import random { Rng }
 import ./builder { Draft }
 import ./layout { Spacing }
-import ./mobile { Mobile, Weight, max_total, pans_of }
+import ./mobile { Mobile, Weight, max_total, pans_of, well_formed }
 import ./solver { solves }
 
 pub type WeightSet = List<Weight>
@@ -25,6 +25,9 @@ pub type Puzzle {
   claim pans_of(@mobile).size == @weights.size
   claim every pan in 0..@weights.size { pans_of(@mobile).has(pan) }
 
+  // Every arm has two or three hooks, none of them at its pivot, and each load hangs below its arm.
+  claim well_formed(@mobile)
+
   // The answer uses each weight once, agrees with the clues and balances every arm.
   claim solves(@answer, @mobile, @weights, @clues)
 
@@ -44,7 +47,7 @@ pub data Question {
 }
 
 // The draft breaks one of the rules, which means that the builder has a bug.
-pub type BadDraft = wrong_weights | wrong_pans | out_of_balance | collision
+pub type BadDraft = wrong_weights | wrong_pans | wrong_hooks | out_of_balance | collision
 
 // Checks a draft, and reveals weights until the solver can rule out every other placement within
 // `max_tries`.
@@ -62,6 +65,7 @@ pub fn Puzzle.new(
   pans = mobile.pans()
   has_every_pan = every pan in 0..weights.size { pans.has(pan) }
   if pans.size != weights.size or not has_every_pan { fail BadDraft.wrong_pans }
+  if not mobile.is_well_formed() { fail BadDraft.wrong_hooks }
 
   if mobile.weigh(answer.map(weight => some(weight))) is not :level(_) {
     fail BadDraft.out_of_balance

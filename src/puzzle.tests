@@ -1,3 +1,4 @@
+import ./mobile { Hook }
 import ./samples { count_solutions, one_to, pan_at, two_arms, two_ways }
 
 fn finish(
@@ -28,6 +29,16 @@ test "a draft that breaks a rule is refused" {
   }) fails :wrong_pans
 
   expect finish([1, 2, 6], good, spacing: 3) fails :collision
+}
+
+test "a draft that balances is still refused if a lower arm's hooks are wrong" {
+  lower = each(
+    Mobile.arm([pan_at(-2, 0), pan_at(0, 2), pan_at(1, 1)]),  // One is at the pivot.
+    Mobile.arm([pan_at(1, 1), pan_at(-8, 0), pan_at(2, 2)]),  // They're out of order.
+  )
+  mobile: Mobile = :arm([Hook { position: -2, drop: 2, load: lower }, pan_at(3, 3)])
+  expect mobile.weigh([1, 2, 3, 4]) == :level(10)
+  expect finish(one_to(4), Draft { mobile, answer: one_to(4) }) fails :wrong_hooks
 }
 
 test "one placement is left, even if the solver gives up early" (seed: Int, max_tries: u8) {
