@@ -21,7 +21,9 @@ pub fn make(
   seed: Int,
   effort: Effort = Effort {},
 ) -> Puzzle {
-  claim result.weights == weights
+  require hints < weights.size
+
+  claim result.weights == weights and result.clue_count() >= hints
 
   var rng = random.new(seed)
   draft_count = max(effort.pans_to_build / weights.size, 1)

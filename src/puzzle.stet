@@ -2,7 +2,7 @@
 import random { Rng }
 import ./builder { Draft }
 import ./layout { Spacing }
-import ./mobile { Mobile, Weight, max_total, pans_of, well_formed }
+import ./mobile { Mobile, Weight, completes, max_total, pans_of, well_formed }
 import ./solver { solves }
 
 pub type WeightSet = List<Weight>
@@ -36,6 +36,9 @@ pub type Puzzle {
     if solves(other, @mobile, @weights, @clues) { other == @answer }
   }
 
+  // There's something left to solve.
+  claim empty_count(@clues) >= 1
+
   claim layout.nothing_collides(layout.parts(@mobile), @spacing)
 
 // All that a student may see. The puzzle sheet is drawn from this, so it has no answer to leak.
@@ -58,7 +61,12 @@ pub fn Puzzle.new(
   max_tries: Size,
   edit rng: Rng,
 ) -> Puzzle {
-  claim if succeeds { result.weights == weights }
+  claim if succeeds { result.weights == weights and result.spacing == spacing }
+  claim if succeeds {
+    result.mobile == draft.mobile and result.answer == draft.answer
+  }
+
+  claim terminates
 
   Draft { mobile, answer } = draft
   if answer.sorted() != weights.sorted() { fail BadDraft.wrong_weights }
@@ -74,16 +82,42 @@ pub fn Puzzle.new(
   if not layout.nothing_collides(layout.parts(mobile), spacing) { fail BadDraft.collision }
 
   var clues = List<Weight?>.filled(answer.size, none)
-  loop {
+
+  // The last weight can only go in the last pan, so that takes no search.
+  while empty_count(clues) > 1 {
+    invariant empty_count(clues) >= 1 and completes(answer, clues)
+    decreases empty_count(clues)
+
     match solver.judge(mobile, answer, clues, max_tries) {
       :unique => return Puzzle { weights, mobile, spacing, answer, clues }
       :ambiguous(pan) => clues[pan] = answer[pan]
-      :undecided => {
-        // Giving up is slow, so this reveals enough that it only happens a few times.
-        empty_count = clues.count(clue => clue is none)
-        reveal_at_random(edit clues, answer, empty_count.ceil_div(4), edit rng)
-      }
+
+      // Giving up is slow, so this reveals enough that it only happens a few times.
+      :undecided => reveal_at_random(edit clues, answer, empty_count(clues).ceil_div(4), edit rng)
     }
+  }
+
+  prove every other: [Weight] {
+    if solves(other, mobile, weights, clues) { other == answer }
+  } by {
+    last_pan_is_forced(other, answer, clues)
+  }
+
+  Puzzle { weights, mobile, spacing, answer, clues }
+}
+
+fn empty_count(clues: [Weight?]) -> Size { clues.count(clue => clue is none) }
+
+proof fn last_pan_is_forced(other: [Weight], answer: [Weight], clues: [Weight?]) {
+  require is_permutation(other, answer), completes(other, clues), completes(answer, clues)
+  require clues.count(clue => clue is none) <= 1
+
+  claim other == answer
+
+  if clues.find(none) is some(last) {
+    prove every pan in 0..clues.size { pan == last or clues[pan] is not none }
+    prove other == answer.with_item_at(last, other[last])
+    prove other.sum() == answer.sum()
   }
 }
 
@@ -94,11 +128,14 @@ pub fn Puzzle.question(self) -> Question {
   Question { weights: @weights.sorted(), mobile: @mobile, spacing: @spacing, clues: @clues }
 }
 
-pub fn Puzzle.clue_count(self) -> Size { @clues.count(clue => clue is not none) }
+pub fn Puzzle.clue_count(self) -> Size { @clues.size - empty_count(@clues) }
 
 // Makes the puzzle easier, by revealing weights until at least `count` are shown.
 pub fn Puzzle.give_hints(edit self, count: Size, edit rng: Rng) {
-  claim @weights == old @weights
+  require count < @weights.size
+
+  claim @clue_count() == max(count, (old self).clue_count())
+  claim @weights == old @weights and @mobile == old @mobile and @answer == old @answer
 
   if count > @clue_count() {
     reveal_at_random(edit @clues, @answer, count - @clue_count(), edit rng)
@@ -107,10 +144,17 @@ pub fn Puzzle.give_hints(edit self, count: Size, edit rng: Rng) {
 
 fn reveal_at_random(edit clues: List<Weight?>, answer: [Weight], count: Size, edit rng: Rng) {
   claim clues.size == old clues.size
+  claim empty_count(clues) == max(empty_count(old clues) - count, 0)
   claim every pan in 0..clues.size {
     clues[pan] == (old clues)[pan] or ((old clues)[pan] is none and clues[pan] == answer.get(pan))
   }
 
   empty_pans = List.filled_by(clues.size, pan => pan).filter(pan => clues[pan] is none)
-  for pan in rng.sample(empty_pans, count) { clues[pan] = answer[pan] }
+  chosen = rng.sample(empty_pans, count)
+  for at, pan in chosen {
+    invariant empty_count(clues) == empty_count(old clues) - at
+    invariant every later in at..chosen.size { clues[chosen[later]] is none }
+
+    clues[pan] = answer[pan]
+  }
 }

@@ -46,6 +46,11 @@ test "one placement is left, even if the solver gives up early" (seed: Int, max_
   expect count_solutions(puzzle.mobile, one_to(6), puzzle.clues) == 1
 }
 
+test "a pan is left empty, even if the solver has no tries at all" {
+  puzzle = finish([1, 2, 6], Draft { mobile: two_arms(), answer: [1, 2, 6] }, max_tries: 0)
+  expect puzzle.clue_count() == 2
+}
+
 test "hints add to the weights that had to be revealed" {
   var puzzle = finish([2, 5, 6], Draft { mobile: two_ways(), answer: [5, 2, 6] })
   var rng = random.new(each(0..5))

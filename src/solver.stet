@@ -33,6 +33,8 @@ pub fn judge(mobile: Mobile, answer: [Weight], clues: [Weight?], max_tries: Size
     }
   }
 
+  claim if result is :ambiguous(pan) { pan < answer.size and clues[pan] != answer[pan] }
+
   spare = answer.filter(weight => not clues.has(weight))
   var pans = copy clues, tries_left = max_tries
   search(mobile, answer, edit pans, spare, edit tries_left)
@@ -62,8 +64,10 @@ fn search(
   edit tries_left: Size,
 ) -> Verdict {
   require pans.size == answer.size
+  decreases pans.count(pan => pan is none)
 
   claim pans == old pans
+  claim if result is :ambiguous(pan) { pan < answer.size and pans[pan] != answer[pan] }
   claim if result is :unique {
     every other: [Weight] {
       if is_reachable(other, mobile, old pans, spare) { other == answer }
