@@ -23,7 +23,50 @@ pub data Part {
   hook_position: Int?,  // If it's just below a hook, that hook's position on its arm.
 }
 
+// A stretch of one row, which is one unit wide.
+pub spec data Spot { row: Int, x: Int }
+
+// A thing takes up the spots from its left end until the next thing may start.
+spec fn takes_up(row: Int, left: Int, right: Int, spacing: Spacing, spot: Spot) -> Bool {
+  spot.row == row and left <= spot.x < right + spacing
+}
+
+// How many rods, strings and pans take up a spot, when the load hangs in `row` at `x`. This says
+// where things hang from the mobile alone, so that `parts` can be held to it.
+pub spec fn crowd(load: Mobile, row: Int, x: Int, spacing: Spacing, spot: Spot) -> Int {
+  match load {
+    :pan(_) => if takes_up(row, x, x, spacing, spot) { 1 } else { 0 }
+    :arm(hooks) => {
+      // A rod reaches from its pivot to each of its hooks.
+      has_begun = x <= spot.x or any hook in hooks { x + hook.position <= spot.x }
+      has_not_ended = spot.x < x + spacing
+        or any hook in hooks { spot.x < x + hook.position + spacing }
+      rod = if spot.row == row and has_begun and has_not_ended { 1 } else { 0 }
+      rod + hooks.sum(hook => {
+        string_crowd(row, row + hook.drop, x + hook.position, spacing, spot)
+          + crowd(hook.load, row + hook.drop, x + hook.position, spacing, spot)
+      })
+    }
+  }
+}
+
+// A string takes up a spot in each row between its ends.
+spec fn string_crowd(top: Int, bottom: Int, x: Int, spacing: Spacing, spot: Spot) -> Int {
+  if top < spot.row < bottom and x <= spot.x < x + spacing { 1 } else { 0 }
+}
+
+spec fn parts_at(all: [Part], spacing: Spacing, spot: Spot) -> Int {
+  all.count(part => takes_up(part.row, part.span.left, part.span.right, spacing, spot))
+}
+
 pub fn parts(mobile: Mobile) -> List<Part> {
+  // The parts take up just the spots that the mobile does, so none is left out or out of place.
+  claim every spacing: Spacing {
+    every spot: Spot {
+      parts_at(result, spacing, spot) == crowd(mobile, 0, 0, spacing, spot)
+    }
+  }
+
   var found = List<Part>()
   add_parts(edit found, mobile, row: 0, x: 0, drop: 0, hook_position: none)
   found
@@ -38,6 +81,15 @@ fn add_parts(
   drop: Int,
   hook_position: Int?,
 ) {
+  claim every spacing: Spacing {
+    every spot: Spot {
+      parts_at(found, spacing, spot)
+        == parts_at(old found, spacing, spot)
+          + string_crowd(row, row + drop, x, spacing, spot)
+          + crowd(load, row + drop, x, spacing, spot)
+    }
+  }
+
   point = Span { left: x, right: x }
   if drop > 1 {
     found.push(Part { shape: :string, row: row + 1, x, span: point, hook_position })
@@ -49,7 +101,22 @@ fn add_parts(
       found.push(Part { shape: :pan(pan), row: row + drop, x, span: point, hook_position })
     :arm(hooks) => {
       var span = point
-      for hook in hooks {
+      for at, hook in hooks {
+        invariant every spacing: Spacing {
+          every spot: Spot {
+            parts_at(found, spacing, spot)
+              == parts_at(old found, spacing, spot) + hooks[..at].sum(done => {
+                string_crowd(row + drop, row + drop + done.drop, x + done.position, spacing, spot)
+                  + crowd(done.load, row + drop + done.drop, x + done.position, spacing, spot)
+              })
+          }
+        }
+
+        invariant span.left <= x <= span.right
+        invariant every done in hooks[..at] { span.left <= x + done.position <= span.right }
+        invariant span.left == x or any done in hooks { span.left == x + done.position }
+        invariant span.right == x or any done in hooks { span.right == x + done.position }
+
         hook_x = x + hook.position
         add_parts(edit found, hook.load, row + drop, hook_x, hook.drop, hook.position)
         span = span.joined(Span { left: hook_x, right: hook_x })
@@ -67,6 +134,10 @@ fn Span.joined(self, other: Span) -> Span {
 pub fn Span.width(self) -> Int { @right - @left }
 
 pub fn nothing_collides(all: [Part], spacing: Spacing) -> Bool {
+  claim if result {
+    every spot: Spot { parts_at(all, spacing, spot) <= 1 }
+  }
+
   every i in 0..all.size {
     every j in 0..i {
       all[i].row != all[j].row

@@ -1,7 +1,7 @@
 // A finished puzzle. Only this module can make one, so whatever is drawn keeps the rules below.
 import random { Rng }
 import ./builder { Draft }
-import ./layout { Spacing }
+import ./layout { Spacing, Spot }
 import ./mobile { Mobile, Weight, completes, max_total, pans_of, well_formed }
 import ./solver { solves }
 
@@ -39,7 +39,9 @@ pub type Puzzle {
   // There's something left to solve.
   claim empty_count(@clues) >= 1
 
+  // The layout's parts keep apart, and so no two rods, strings or pans take up the same spot.
   claim layout.nothing_collides(layout.parts(@mobile), @spacing)
+  claim every spot: Spot { layout.crowd(@mobile, 0, 0, @spacing, spot) <= 1 }
 
 // All that a student may see. The puzzle sheet is drawn from this, so it has no answer to leak.
 pub data Question {
