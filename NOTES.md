@@ -15,10 +15,12 @@
 6. The key shows the same mobile as the puzzle, and its arithmetic is right.
 
 ## Other rules
-- A mobile with one solution is preferred to revealing a weight. One is revealed only if none of the
-  eight best-looking mobiles is shown to have just one.
-- The solver's work is bounded. If it can't finish, which starts at about 40 weights, more weights
-  are revealed until it can. So a very large puzzle may reveal more than it strictly needs to.
+- A mobile with one solution is preferred to revealing a weight. One is revealed only if none of
+  eight mobiles is shown to have just one. They're the best-looking that fit the page, and if fewer
+  fit, the rest get longer arms. Above 375 weights fewer are tried, down to two.
+- The solver's work is bounded, and from about 16 weights it may give up on a mobile. From about 40
+  weights that can leave none of the eight, and from about 60 it often does. Then weights are
+  revealed until it can finish, so a large puzzle may reveal more than it strictly needs to.
 - Two weights make a single arm. Three or more always branch.
 - No load hangs from a pivot itself. If one is too near to see its side, its tag has an arrow.
 - A rod has a dot at each unit of length, unless the units are too small to tell apart.

@@ -26,23 +26,45 @@ pub fn make(
   claim result.weights == weights and result.clue_count() >= hints
 
   var rng = random.new(seed)
-  draft_count = max(effort.pans_to_build / weights.size, 1)
-  (drafts, spacing) = drafts_that_fit(weights.sorted(), style, draft_count, edit rng)
-  ranked = drafts.sorted_by(draft => awkwardness(draft, style, spacing))
-
-  // Changing the mobile is better than revealing a weight.
   max_tries = effort.pans_to_weigh / weights.size
-  no_clues = List<Weight?>.filled(weights.size, none)
-  chosen = ranked.first_items(effort.drafts_to_judge).find_where(draft => {
-    solver.judge(draft.mobile, draft.answer, no_clues, max_tries) is :unique
-  })
-
-  var made = Puzzle(weights, ranked[chosen else 0], spacing, max_tries, edit rng) catch e {
+  (draft, spacing) = choose_draft(weights.sorted(), style, effort, max_tries, edit rng)
+  var made = Puzzle(weights, draft, spacing, max_tries, edit rng) catch e {
     panic("the builder made a bad draft: {e}")
   }
 
   made.give_hints(hints, edit rng)
   made
+}
+
+// Changing the mobile is better than revealing a weight. So this returns the best-looking draft
+// that needs no clues, or else the best-looking of all.
+fn choose_draft(
+  weights: [Weight],
+  style: Style,
+  effort: Effort,
+  max_tries: Size,
+  edit rng: Rng,
+) -> (Draft, Spacing) {
+  draft_count = max(effort.pans_to_build / weights.size, 1)
+  to_judge = effort.drafts_to_judge.clamp(1, draft_count)
+  no_clues = List<Weight?>.filled(weights.size, none)
+  var judged = List<(Draft, Spacing)>(), min_spacing: Spacing = 1
+  while judged.size < to_judge {
+    (drafts, spacing) = drafts_that_fit(weights, style, draft_count, min_spacing, edit rng)
+    ranked = drafts.sorted_by(draft => awkwardness(draft, style, spacing))
+    for draft in ranked.first_items(to_judge - judged.size) {
+      if solver.judge(draft.mobile, draft.answer, no_clues, max_tries) is :unique {
+        return (draft, spacing)
+      }
+
+      judged.push((draft, spacing))
+    }
+
+    // As few as one draft may have fitted. More do with wider pans.
+    min_spacing = 2 * spacing
+  }
+
+  judged[0]
 }
 
 // Returns at least one draft whose pans can be read when it's fitted to a page, and its spacing.
@@ -54,10 +76,11 @@ fn drafts_that_fit(
   weights: [Weight],
   style: Style,
   count: Size,
+  min_spacing: Spacing,
   edit rng: Rng,
 ) -> (List<Draft>, Spacing) {
   max_pans_across = max(20, 2 * weights.size)
-  var spacing: Spacing = 1
+  var spacing = min_spacing
   loop {
     var drafts =
       List.filled_by(count, _ => builder.build(weights, style, spacing, random.new(rng.next())))

@@ -27,6 +27,12 @@ test "a classroom puzzle is compact, has both kinds of arm and needs no clues" {
   expect layout.parts(made.mobile).all(part => (part.hook_position else 0).abs() <= 9)
 }
 
+// For each of these numbers, just one draft fits at the first spacing. With 16 it has two
+// placements, and with 25 the solver gives up on it.
+test "more mobiles are tried before a weight is revealed, even if few fit the page" {
+  expect make(one_to(16), :mixed, 0, each(16, 25)).clue_count() == 0
+}
+
 test "weights that need long arms get wider pans" {
   expect make([1, 999_999], :mixed, 0, 1, quick).spacing == 65_536
 }
