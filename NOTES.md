@@ -28,4 +28,4 @@
 - The order in which the weights are given makes no difference.
 - `--hints` has to leave at least one pan empty.
 - Sheets with the same number in the same folder are replaced. If saving fails, there may be a key
-  with no puzzle, but never a puzzle beside the wrong key.
+  with no puzzle, but never a puzzle beside the wrong key. Runs that save in one folder take turns.

@@ -44,9 +44,10 @@ fn save_sheets(made: Puzzle, seed: Int, folder: Path) {
         and contents == sheet.puzzle_page(made.question(), seed).bytes)
   }
 
-  claim never uses files except [io.make_folders, io.remove, io.save]
+  claim never uses files except [io.make_folders, io.lock, io.remove, io.save]
 
   io.make_folders(folder)
+  _lock = io.lock("{folder}/")  // Another run may be saving sheets with the same number.
 
   // An earlier puzzle with this number goes first, so that it's never left beside the new key.
   io.remove(puzzle_file(folder, seed))

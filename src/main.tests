@@ -1,4 +1,5 @@
 // These tests run the real main on a simulated machine.
+import sim
 import server/scenarios { CommandResult, read_file, run_command, write_file }
 
 fn with_tool(scene: fn()) {
@@ -61,4 +62,31 @@ test "no puzzle is left without its own key" with scenarios {
     expect run_command("1 2 3 --seed 7").exit_code == 1
     expect read_file("puzzles/7-puzzle.svg") is none
   })
+}
+
+test "two runs with the same number don't mix their sheets" with scenarios {
+  with_tool(() => scenarios.check_concurrent("1 2 3 --seed 7", "4 5 6 --seed 7"))
+}
+
+test "a crash or a failing disk never leaves a puzzle beside the wrong key" with scenarios {
+  with_tool(() => {
+    earlier = save_and_read("1 2 3 --seed 7")
+    made = maker.make([4, 5], :mixed, 0, 7)
+    later = (some(sheet.puzzle_page(made.question(), 7)), some(sheet.key_page(made, 7)))
+    outcome = simulate(() => run_command("4 5 --seed 7"))
+    saved = (read_file("puzzles/7-puzzle.svg"), read_file("puzzles/7-key.svg"))
+    if outcome.exit_code == 0 {
+      expect saved == later
+    } else {
+      expect saved == earlier
+        or saved == later
+        or saved == (none, earlier.1)
+        or saved == (none, later.1)
+    }
+  })
+}
+
+fn save_and_read(arguments: Str) -> (Text?, Text?) {
+  expect run_command(arguments).exit_code == 0
+  (read_file("puzzles/7-puzzle.svg"), read_file("puzzles/7-key.svg"))
 }
