@@ -44,3 +44,11 @@ test "a mobile depends on the seed, but not on the hints or the order of the wei
   expect hinted.clue_count() == 3
   expect make(one_to(7), :mixed, 0, 2, quick).mobile != first.mobile
 }
+
+// A teacher may have printed this one, and can ask for its key again by its number.
+test "a number goes on giving the same puzzle" {
+  made = make(one_to(7), :mixed, 0, 1)
+  positions = layout.parts(made.mobile).filter_map(part => part.hook_position)
+  expect positions == [-3, 1, 2, -2, -1, -1, 1, 2, 1, 2]
+  expect made.mobile.pans().map(pan => made.answer[pan]) == [5, 3, 6, 7, 4, 2, 1]
+}

@@ -130,7 +130,9 @@ def read_mobile(page):
 
 
 def shape(load):
-    return "pan" if load.is_pan else [(position, shape(part)) for position, part in load.hooks]
+    if load.is_pan:
+        return "pan"
+    return load.name, [(position, shape(part)) for position, part in load.hooks]
 
 
 def level_weight(load):
@@ -214,6 +216,21 @@ def check_gives_nothing_away(puzzle, seed):
         assert looks.setdefault(kind, look) == look, f"a {kind} differs from the others"
 
 
+def check_arms(top, key, weight_count, is_easy):
+    """Arms have the right number of hooks, and the key lists each after those that hang from it."""
+    rows = [row.label("arm") for row in key.of_class("working")]
+    assert rows == sorted(set(rows), key=lambda name: (len(name), name)) and rows[0] == "A"
+    assert len(rows) > 1 or weight_count == 2, "the mobile doesn't branch"
+
+    arms = [top]
+    for arm in arms:
+        assert len(arm.hooks) in ([2] if is_easy else [2, 3])
+        lower = [part for _, part in arm.hooks if part.name]
+        assert all(rows.index(part.name) < rows.index(arm.name) for part in lower)
+        arms += lower
+    assert len(arms) == len(rows)
+
+
 def check(weights, seed, *options):
     print("checking", weights[:10], seed, options)
     arguments = [*map(str, weights), "--seed", str(seed), *options]
@@ -225,6 +242,7 @@ def check(weights, seed, *options):
     (top, pans), (key_top, key_pans) = read_mobile(puzzle), read_mobile(key)
 
     assert shape(top) == shape(key_top)
+    check_arms(key_top, key, len(weights), "--easy" in options)
     answer = [pan.weight for pan in key_pans]
     assert sorted(answer) == sorted(weights)
     assert level_weight(key_top) == sum(weights)
@@ -241,6 +259,7 @@ def check(weights, seed, *options):
     assert all(pan.weight in (0, weight) for pan, weight in zip(pans, answer))
 
     empty = [pan for pan in pans if not pan.weight]
+    assert empty, "there's nothing to solve"
     if len(empty) <= 8:
         solutions = []
         for order in itertools.permutations(set(weights) - clues):
@@ -260,6 +279,8 @@ for count in range(2, 9):
         check(one_to(count), seed)
         check(one_to(count), seed, "--easy")
 check(one_to(12), 1, "--hints", "4")
+check(one_to(5), 1, "--hints", "4")
+check(one_to(16), 25)
 check([100, 50, 20, 10, 5, 2, 1], 1)
 check([17, 23, 101, 250, 999, 64], 1)
 
