@@ -37,7 +37,7 @@ pub type Puzzle {
   }
 
   // There's something left to solve.
-  claim empty_count(@clues) >= 1
+  claim @clues.has(none)
 
   // The layout's parts keep apart, and so no two rods, strings or pans take up the same spot.
   claim layout.nothing_collides(layout.parts(@mobile), @spacing)
@@ -130,7 +130,11 @@ pub fn Puzzle.question(self) -> Question {
   Question { weights: @weights.sorted(), mobile: @mobile, spacing: @spacing, clues: @clues }
 }
 
-pub fn Puzzle.clue_count(self) -> Size { @clues.size - empty_count(@clues) }
+pub fn Puzzle.clue_count(self) -> Size {
+  claim result == @clues.count(clue => clue is not none)
+
+  @clues.size - empty_count(@clues)
+}
 
 // Makes the puzzle easier, by revealing weights until at least `count` are shown.
 pub fn Puzzle.give_hints(edit self, count: Size, edit rng: Rng) {
