@@ -13,6 +13,8 @@
 4. No rod, string or pan runs into another, and every distance is drawn to the same scale.
 5. The puzzle sheet gives away no weight but those that it reveals on purpose.
 6. The key shows the same mobile as the puzzle, and its arithmetic is right.
+7. Everything is on the page, and each pivot is marked where its arm balances.
+8. At least one pan is left for the student to fill.
 
 ## Other rules
 - A mobile with one solution is preferred to revealing a weight. One is revealed only if none of

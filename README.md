@@ -22,21 +22,35 @@ with 1 if it can't save.
 
 ## How sure it is
 
-**Proved:** no placement but the key's uses each weight once, keeps the revealed weights and balances
-every arm. The solver can't overlook one.
+**Proved,** for every puzzle that gets made:
+- No placement but the key's uses each weight once, keeps the revealed weights and balances every
+  arm. The solver can't overlook one.
+- At least one pan is left empty. Hints reveal just enough weights to reach the number asked for,
+  and don't change the mobile or its answer.
+- The puzzle's file is drawn from its number, the sorted weights, the mobile and the revealed
+  weights. The code that draws it is never given the answer.
 
 **Checked on every run,** with a proof that no puzzle gets past the checks:
 - There's one pan for each weight, and the key uses each weight exactly once.
 - Every arm balances exactly, counting everything below it.
-- No two parts of the layout collide. Working out where each part hangs is only tested.
+- Every arm has two or three hooks, none at its pivot, and each load hangs below its arm.
+- In each row, the rods, strings and pans keep their distance. Working out the room that each takes
+  up is proved too, but in rows and units of length, and not in pixels.
 
-**Only tested:** that a mobile is always found, that pans are left to fill, and everything about the
-sheets: that they show the mobile that was checked, to scale, that the puzzle gives away only its
-revealed weights, and that the key's arithmetic is right. test/read_sheets.py rebuilds mobiles from
-the saved SVG alone, and tries every placement where at most eight pans are empty.
+**Only tested:**
+- That a mobile is always found and passes those checks, and that classroom puzzles need no clues.
+- All that's drawn. test/read_sheets.py rebuilds about 90 mobiles from their saved SVG alone. It
+  measures every shape, to see that nothing collides or leaves the page, that the arms are to one
+  scale, and that pivots and dots are in place. It estimates text from Helvetica's widths.
+- That the puzzle sheet shows the revealed weights and no stray writing, that the key shows the same
+  mobile, and that its arithmetic is right. The same script checks these, and tries every placement
+  where at most eight pans are empty.
+- That the options are passed on, and that a crash, a failing disk or a second run never leaves a
+  puzzle beside the wrong key.
 
 ## The code
 
 In src/, `mobile` defines balance, and `puzzle` states the rules as claims. `builder` drafts mobiles
 with `lever` and `layout`, `solver` looks for other placements, and `maker` picks the best draft.
-`picture`, `working` and `sheet` draw the pages.
+`picture`, `working` and `sheet` draw the pages. test/ink.py measures an SVG for the tests, and has
+to be taught any new kind of shape.
