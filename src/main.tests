@@ -28,6 +28,15 @@ test "a random puzzle can be made again from its number" with scenarios {
   })
 }
 
+test "a random number doesn't replace an earlier puzzle" with scenarios {
+  with_tool(() => {
+    earlier = save_and_read("1 2 3 --seed 7")
+    Random.below.answer_next(7)
+    expect run_command("4 5 6").exit_code == 0
+    expect (read_file("puzzles/7-puzzle.svg"), read_file("puzzles/7-key.svg")) == earlier
+  })
+}
+
 table Mistake | arguments: Str    | message: Str {
   no_weights  | ""                | "at least two weights"
   one_weight  | "5"               | "at least two weights"
