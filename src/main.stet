@@ -20,6 +20,17 @@ Options is cli.Cli { weights as "WEIGHT", out as "-o --out FOLDER" }
 const random_seeds = 1_000_000
 
 fn main() -> u8 {
+  // A file is only ever removed or replaced if the command line gave its number.
+  claim before io.remove(path, _) {
+    io.exists(path) returned false
+      or any cli.read<Options>(_, _, _, _, _) returned asked { asked.seed is not none }
+  }
+
+  claim before io.save(path, _, _) {
+    io.exists(path) returned false
+      or any cli.read<Options>(_, _, _, _, _) returned asked { asked.seed is not none }
+  }
+
   claim never uses files except [save_sheets]
 
   options = cli.read<Options>("hang-the-weights") catch e { return cli.report(e) }
