@@ -15,6 +15,7 @@
 6. The key shows the same mobile as the puzzle, and its arithmetic is right.
 7. Everything is on the page, and each pivot is marked where its arm balances.
 8. At least one pan is left for the student to fill.
+9. A sheet that I've saved is only replaced if I ask for its number.
 
 ## Other rules
 - A mobile with one solution is preferred to revealing a weight. One is revealed only if none of
@@ -29,5 +30,5 @@
 - Arms are lettered from the bottom up, so the key's working only uses totals from earlier lines.
 - The order in which the weights are given makes no difference.
 - `--hints` has to leave at least one pan empty.
-- Sheets with the same number in the same folder are replaced. If saving fails, there may be a key
+- `--seed` replaces any sheets with that number in the folder. If saving fails, there may be a key
   with no puzzle, but never a puzzle beside the wrong key. Runs that save in one folder take turns.

@@ -31,16 +31,29 @@ fn main() -> u8 {
       or any cli.read<Options>(_, _, _, _, _) returned asked { asked.seed is not none }
   }
 
-  claim never uses files except [save_sheets]
+  claim never uses files except [io.make_folders, io.lock, io.exists, save_sheets]
 
   options = cli.read<Options>("hang-the-weights") catch e { return cli.report(e) }
-  seed = options.seed else Random.below(random_seeds)
-  made = maker.make(options.weights, if options.easy { :easy } else { :mixed }, options.hints, seed)
-
-  folder: Path = options.out?.path() else "puzzles"
-  save_sheets(made, seed, folder) catch e { return io.report(1, "hang-the-weights: {e}") }
+  make_and_save(options) catch e { return io.report(1, "hang-the-weights: {e}") }
 
   0
+}
+
+fn make_and_save(options: Options) {
+  folder: Path = options.out?.path() else "puzzles"
+  io.make_folders(folder)
+  _lock = io.lock("{folder}/")  // Another run may be saving sheets with the same number.
+
+  seed = options.seed else unused_seed(folder)
+  made = maker.make(options.weights, if options.easy { :easy } else { :mixed }, options.hints, seed)
+  save_sheets(made, seed, folder)
+}
+
+// A random number that no sheet in the folder has. Counting up finds one however full it is.
+fn unused_seed(folder: Path) -> Int {
+  var seed = Random.below(random_seeds)
+  while io.exists(puzzle_file(folder, seed)) or io.exists(key_file(folder, seed)) { seed += 1 }
+  seed
 }
 
 fn puzzle_file(folder: Path, seed: Int) -> Path { "{folder}/{seed}-puzzle.svg" }
@@ -55,10 +68,7 @@ fn save_sheets(made: Puzzle, seed: Int, folder: Path) {
         and contents == sheet.puzzle_page(made.question(), seed).bytes)
   }
 
-  claim never uses files except [io.make_folders, io.lock, io.remove, io.save]
-
-  io.make_folders(folder)
-  _lock = io.lock("{folder}/")  // Another run may be saving sheets with the same number.
+  claim never uses files except [io.remove, io.save]
 
   // An earlier puzzle with this number goes first, so that it's never left beside the new key.
   io.remove(puzzle_file(folder, seed))

@@ -1,5 +1,7 @@
 // These tests run the real main on a simulated machine.
 import sim
+import system { FakeDisk }
+import tasks
 import server/scenarios { CommandResult, read_file, run_command, write_file }
 
 fn with_tool(scene: fn()) {
@@ -34,6 +36,15 @@ test "a random number doesn't replace an earlier puzzle" with scenarios {
     Random.below.answer_next(7)
     expect run_command("4 5 6").exit_code == 0
     expect (read_file("puzzles/7-puzzle.svg"), read_file("puzzles/7-key.svg")) == earlier
+  })
+}
+
+test "a random number passes over a puzzle or a key that's on its own" with scenarios {
+  with_tool(() => {
+    write_file("puzzles/7-key.svg", "a key")
+    write_file("puzzles/8-puzzle.svg", "a puzzle")
+    Random.below.answer_next(7)
+    expect run_command("4 5 6").stdout.starts_with("No. 9:")
   })
 }
 
@@ -75,6 +86,22 @@ test "no puzzle is left without its own key" with scenarios {
 
 test "two runs with the same number don't mix their sheets" with scenarios {
   with_tool(() => scenarios.check_concurrent("1 2 3 --seed 7", "4 5 6 --seed 7"))
+}
+
+shared type AlwaysZero {}
+
+AlwaysZero is Random {
+  fn below(self, _n: Int) -> Int { 0 }
+
+  fn bytes(self, n: Int) -> List<u8> { List.filled(n, u8(0)) }
+}
+
+test "runs that draw the same number at once all keep their sheets"
+    with Random = AlwaysZero {}, Fs, Disk, FileInfo, FileControl = FakeDisk.new() {
+  options = Options { weights: [1, 2], seed: none, easy: false, out: none }
+  _ = tasks.map([1, 2, 3], _ => make_and_save(options))
+  expect io.list_names("puzzles")
+    == ["0-key.svg", "0-puzzle.svg", "1-key.svg", "1-puzzle.svg", "2-key.svg", "2-puzzle.svg"]
 }
 
 test "a crash or a failing disk never leaves a puzzle beside the wrong key" with scenarios {
