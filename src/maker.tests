@@ -33,6 +33,12 @@ test "more mobiles are tried before a weight is revealed, even if few fit the pa
   expect make(one_to(16), :mixed, 0, each(16, 25)).clue_count() == 0
 }
 
+// The best-looking drafts of these sets are one mobile over and over, and it has two placements.
+test "a small puzzle needs no clues, even if its best-looking mobile would" {
+  weights: WeightSet = each([1, 3, 7, 9], [1, 3, 5, 7, 9], [2, 5, 6, 13])
+  expect make(weights, :mixed, 0, each(1..=3)).clue_count() == 0
+}
+
 test "weights that need long arms get wider pans" {
   expect make([1, 999_999], :mixed, 0, 1, quick).spacing == 65_536
 }
