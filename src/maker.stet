@@ -25,6 +25,11 @@ pub fn make(
 
   claim result.weights == weights and result.clue_count() >= hints
 
+  // No weight is revealed unasked, unless the solver gave up on the mobile.
+  claim result.clue_count() == hints
+    or solver.judge_unaided(result.mobile, result.answer, effort.pans_to_weigh / weights.size)
+      is :undecided
+
   var rng = random.new(seed)
   max_tries = effort.pans_to_weigh / weights.size
   (draft, spacing) = choose_draft(weights.sorted(), style, effort, max_tries, edit rng)
@@ -47,13 +52,12 @@ fn choose_draft(
 ) -> (Draft, Spacing) {
   draft_count = max(effort.pans_to_build / weights.size, 1)
   to_judge = effort.drafts_to_judge.clamp(1, draft_count)
-  no_clues = List<Weight?>.filled(weights.size, none)
   var judged = List<(Draft, Spacing)>(), min_spacing: Spacing = 1
   while judged.size < to_judge {
     (drafts, spacing) = drafts_that_fit(weights, style, draft_count, min_spacing, edit rng)
     ranked = drafts.sorted_by(draft => awkwardness(draft, style, spacing))
     for draft in ranked.first_items(to_judge - judged.size) {
-      if solver.judge(draft.mobile, draft.answer, no_clues, max_tries) is :unique {
+      if solver.judge_unaided(draft.mobile, draft.answer, max_tries) is :unique {
         return (draft, spacing)
       }
 

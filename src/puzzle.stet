@@ -68,6 +68,10 @@ pub fn Puzzle.new(
     result.mobile == draft.mobile and result.answer == draft.answer
   }
 
+  claim if succeeds and solver.judge_unaided(draft.mobile, draft.answer, max_tries) is :unique {
+    result.clue_count() == 0
+  }
+
   claim terminates
 
   Draft { mobile, answer } = draft
@@ -88,6 +92,10 @@ pub fn Puzzle.new(
   // The last weight can only go in the last pan, so that takes no search.
   while empty_count(clues) > 1 {
     invariant empty_count(clues) >= 1 and completes(answer, clues)
+    invariant if solver.judge_unaided(mobile, answer, max_tries) is :unique {
+      clues == List<Weight?>.filled(answer.size, none)
+    }
+
     decreases empty_count(clues)
 
     match solver.judge(mobile, answer, clues, max_tries) {

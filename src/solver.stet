@@ -40,6 +40,11 @@ pub fn judge(mobile: Mobile, answer: [Weight], clues: [Weight?], max_tries: Size
   search(mobile, answer, edit pans, spare, edit tries_left)
 }
 
+// The verdict when no weight is revealed.
+pub fn judge_unaided(mobile: Mobile, answer: [Weight], max_tries: Size) -> Verdict {
+  judge(mobile, answer, List<Weight?>.filled(answer.size, none), max_tries)
+}
+
 // The placement balances, and fills the empty pans with different spare weights.
 spec fn is_reachable(
   placement: [Weight],
