@@ -18,12 +18,11 @@
 9. A sheet that I've saved is only replaced if I ask for its number.
 
 ## Other rules
-- A mobile with one solution is preferred to revealing a weight. One is revealed only if none of
-  eight mobiles is shown to have just one. They're the best-looking that fit the page, and if fewer
-  fit, the rest get longer arms. Above 375 weights fewer are tried, down to two.
-- The solver's work is bounded, and from about 16 weights it may give up on a mobile. From about 40
-  weights that can leave none of the eight, and from about 60 it often does. Then weights are
-  revealed until it can finish, so a large puzzle may reveal more than it strictly needs to.
+- A mobile with two placements is changed. The puzzle is the best-looking one that fits the page
+  and is shown to have just one. If too few fit, more are built with longer arms.
+- The solver's work is bounded, and from about 16 weights it may give up on a mobile. Once it has
+  given up on eight (fewer above 375 weights, down to two), it takes the best-looking of those, and
+  weights are revealed until it can finish. That may reveal more than the puzzle strictly needs.
 - Two weights make a single arm. Three or more always branch.
 - No load hangs from a pivot itself. If one is too near to see its side, its tag has an arrow.
 - A rod has a dot at each unit of length, unless the units are too small to tell apart.

@@ -10,7 +10,7 @@ import ./solver
 pub data Effort {
   pans_to_build: Size = 3_000,
   pans_to_weigh: Size = 20_000_000,  // In each search for another placement.
-  drafts_to_judge: Size = 8,
+  max_give_ups: Size = 8,  // How many drafts the solver may give up on before clues are used.
 }
 
 // The same arguments always give the same puzzle, and `hints` doesn't change its mobile.
@@ -42,7 +42,10 @@ pub fn make(
 }
 
 // Changing the mobile is better than revealing a weight. So this returns the best-looking draft
-// that needs no clues, or else the best-looking of all.
+// that needs no clues, or else the best-looking that the solver gave up on.
+//
+// A draft with two placements is passed over, however many there are. Sooner or later one has just
+// two hooks on every arm, and that can't have two.
 fn choose_draft(
   weights: [Weight],
   style: Style,
@@ -50,25 +53,26 @@ fn choose_draft(
   max_tries: Size,
   edit rng: Rng,
 ) -> (Draft, Spacing) {
+  claim solver.judge_unaided(result.0.mobile, result.0.answer, max_tries) is not :ambiguous(_)
+
   draft_count = max(effort.pans_to_build / weights.size, 1)
-  to_judge = effort.drafts_to_judge.clamp(1, draft_count)
-  var judged = List<(Draft, Spacing)>(), min_spacing: Spacing = 1
-  while judged.size < to_judge {
+  max_give_ups = effort.max_give_ups.clamp(1, draft_count)
+  var given_up = List<(Draft, Spacing)>(), min_spacing: Spacing = 1
+  loop {
     (drafts, spacing) = drafts_that_fit(weights, style, draft_count, min_spacing, edit rng)
-    ranked = drafts.sorted_by(draft => awkwardness(draft, style, spacing))
-    for draft in ranked.first_items(to_judge - judged.size) {
-      if solver.judge_unaided(draft.mobile, draft.answer, max_tries) is :unique {
-        return (draft, spacing)
+    for draft in drafts.sorted_by(draft => awkwardness(draft, style, spacing)) {
+      match solver.judge_unaided(draft.mobile, draft.answer, max_tries) {
+        :unique => return (draft, spacing)
+        :ambiguous(_) => continue
+        :undecided => given_up.push((draft, spacing))
       }
 
-      judged.push((draft, spacing))
+      if given_up.size == max_give_ups { return given_up[0] }
     }
 
     // As few as one draft may have fitted. More do with wider pans.
     min_spacing = 2 * spacing
   }
-
-  judged[0]
 }
 
 // Returns at least one draft whose pans can be read when it's fitted to a page, and its spacing.
