@@ -5,18 +5,19 @@ saves two SVG sheets. The puzzle is a branching mobile with empty pans, which on
 the weights will balance. The key shows that placement, and the arithmetic at each arm.
 
     stet build                                     # writes tmp/main
-    tmp/main 1 2 3 4 5 6 7                         # a new puzzle each time, saved in puzzles/
+    tmp/main 1 2 3 4 5 6 7                         # a random puzzle, saved in puzzles/
     tmp/main 1 2 5 10 20 50 --seed 12 --out week1  # week1/12-puzzle.svg and week1/12-key.svg
     tmp/main 1 2 3 4 5 6 7 8 --easy --hints 2
 
 | Option | What it does |
 |-|-|
-| `--seed N` | Makes puzzle number N, which is printed on both sheets. The same weights, number and `--easy` give the same mobile. |
+| `--seed N` | Makes puzzle number N, which is printed on both sheets. The same weights, number and `--easy` give the same mobile. Without it, a number is picked that's free in the folder. |
 | `--easy` | Hangs just two loads from each arm, so that a student can share out the total from the top down, with no guessing. Otherwise an arm has two or three. |
-| `--hints N` | Reveals at least N weights. The mobile stays the same, so a class can share one key. |
+| `--hints N` | Reveals at least N weights. The mobile stays the same, so a class can share one key. Save each version in its own folder, since they share a number. |
 | `-o`, `--out FOLDER` | Saves there in place of puzzles/. |
 
-Five to twelve small weights suit a printed page. The weights can add up to 1,000,000, and the most
+Five to twelve small weights suit a printed page. With fewer than about eight, different numbers
+often give the same mobile, or its mirror image. The weights can add up to 1,000,000, and the most
 that allows, 1 to 1,413, takes about a second. It exits with 2 for a mistake in the command line, and
 with 1 if it can't save.
 
@@ -25,10 +26,11 @@ with 1 if it can't save.
 **Proved,** for every puzzle that gets made:
 - No placement but the key's uses each weight once, keeps the revealed weights and balances every
   arm. The solver can't overlook one.
-- At least one pan is left empty. Hints reveal just enough weights to reach the number asked for,
-  and don't change the mobile or its answer.
+- At least one pan is left empty. Just as many weights are revealed as you ask for, or more if the
+  solver gave up on the mobile.
 - The puzzle's file is drawn from its number, the sorted weights, the mobile and the revealed
   weights. The code that draws it is never given the answer.
+- Without `--seed`, it only saves under names that it has found to be free.
 
 **Checked on every run,** with a proof that no puzzle gets past the checks:
 - There's one pan for each weight, and the key uses each weight exactly once.
@@ -38,15 +40,16 @@ with 1 if it can't save.
   up is proved too, but in rows and units of length, and not in pixels.
 
 **Only tested:**
-- That a mobile is always found and passes those checks, and that classroom puzzles need no clues.
+- That a mobile is always found and passes those checks, that the solver doesn't give up on
+  classroom puzzles, and that `--hints` leaves the mobile and its answer the same.
 - All that's drawn. test/read_sheets.py rebuilds about 90 mobiles from their saved SVG alone. It
   measures every shape, to see that nothing collides or leaves the page, that the arms are to one
   scale, and that pivots and dots are in place. It estimates text from Helvetica's widths.
 - That the puzzle sheet shows the revealed weights and no stray writing, that the key shows the same
   mobile, and that its arithmetic is right. The same script checks these, and tries every placement
   where at most eight pans are empty.
-- That the options are passed on, and that a crash, a failing disk or a second run never leaves a
-  puzzle beside the wrong key.
+- That the options are passed on, that two runs at once can't pick the same number, and that a
+  crash, a failing disk or a second run never leaves a puzzle beside the wrong key.
 
 ## The code
 
