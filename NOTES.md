@@ -5,6 +5,17 @@
   weight, and two placements could never work. So an arm has two or three hooks.
 - The spec gives no sizes. The weights are whole numbers that add up to at most 1,000,000, which
   keeps every pull exact in 64 bits. That's the only limit.
+- Should each number give a different puzzle? The best-looking mobile is taken, so 30 numbers give
+  just 3 puzzles for 1 to 5, and 15 for 1 to 7, if mirror images count as one. Taking any good one
+  would give a class more variety, but longer arms, and would change what every number gives.
+- Should `--seed` refuse to replace a different puzzle? Today it replaces one that had other weights,
+  `--hints` or `--easy`, and the sheets don't say whether they were `--easy`. If the disk is full,
+  the old puzzle is gone and only its key is left. Refusing would need an option to overrule it.
+- Do large puzzles matter? Weights are revealed unasked when the solver gives up: for 1 to 40 in
+  about 1 run in 600, for 1 to 60 in 2 of 5, and from 80 nearly always. With `--easy` it starts at
+  about 130, though such a mobile can't have two placements. A stronger solver would reveal fewer.
+- Should the key mark the revealed weights? It doesn't, so that it can be shared. But it says that
+  its placement is the only one that works, which for those large puzzles assumes their clues.
 
 ## Rules that must always hold
 1. Every weight that I give is used exactly once.
