@@ -48,6 +48,16 @@ test "a random number passes over a puzzle or a key that's on its own" with scen
   })
 }
 
+test "another puzzle with the same number doesn't replace the one that's saved" with scenarios {
+  other = each("1 2 3 4 --easy", "1 2 3 4 --hints 2", "1 2 3 5")
+  with_tool(() => {
+    earlier = save_and_read("1 2 3 4 --seed 7")
+    outcome = run_command("{other} --seed 7")
+    expect (read_file("puzzles/7-puzzle.svg"), read_file("puzzles/7-key.svg")) == earlier
+    expect outcome.exit_code == 1 and outcome.stdout == ""
+  })
+}
+
 table Mistake | arguments: Str    | message: Str {
   no_weights  | ""                | "at least two weights"
   one_weight  | "5"               | "at least two weights"
