@@ -12,25 +12,22 @@ data Options {
   hints: Size = 0,     // reveal at least N weights
   easy: Bool,          // hang just two loads from each arm
   out: cli.File?,      // the folder to save in, in place of "puzzles"
-} where hints < weights.size, "--hints has to leave a pan empty"
+  replace: Bool,       // replace any sheets that have the number given by --seed
+}
+  where hints < weights.size, "--hints has to leave a pan empty",
+    seed is not none or not replace, "--replace needs --seed, to say which puzzle to replace"
 
 Options is cli.Cli { weights as "WEIGHT", out as "-o --out FOLDER" }
+
+fn Options.folder(self) -> Path { @out?.path() else "puzzles" }
 
 // A random seed is short enough to read off a sheet and type in.
 const random_seeds = 1_000_000
 
 fn main() -> u8 {
-  // A file is only ever removed or replaced if the command line gave its number.
-  claim before io.remove(path, _) {
-    io.exists(path) returned false
-      or any cli.read<Options>(_, _, _, _, _) returned asked { asked.seed is not none }
-  }
-
-  claim before io.save(path, _, _) {
-    io.exists(path) returned false
-      or any cli.read<Options>(_, _, _, _, _) returned asked { asked.seed is not none }
-  }
-
+  // A file is only ever removed or replaced if the command line gave --replace and its number.
+  claim before io.remove(path, _) { was_told_to_replace(path) }
+  claim before io.save(path, _, _) { was_told_to_replace(path) }
   claim never uses files except [io.make_folders, io.lock, io.exists, save_sheets]
 
   options = cli.read<Options>("hang-the-weights") catch e { return cli.report(e) }
@@ -39,8 +36,16 @@ fn main() -> u8 {
   0
 }
 
+spec fn was_told_to_replace(path: Path) -> Bool {
+  any cli.read<Options>(_, _, _, _, _) returned asked {
+    asked.replace
+      and asked.seed is some(seed)
+      and (path == puzzle_file(asked.folder(), seed) or path == key_file(asked.folder(), seed))
+  }
+}
+
 fn make_and_save(options: Options) {
-  folder: Path = options.out?.path() else "puzzles"
+  folder = options.folder()
   io.make_folders(folder)
   _lock = io.lock("{folder}/")  // Another run may be saving sheets with the same number.
 

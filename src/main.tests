@@ -67,6 +67,7 @@ table Mistake | arguments: Str    | message: Str {
   fraction    | "1 2.5"           | "has to be an integer"
   too_heavy   | "1 1000000"       | "add up to at most 1,000,000"
   all_hints   | "1 2 3 --hints 3" | "leave a pan empty"
+  no_number   | "1 2 3 --replace" | "--seed"
 }
 
 test "a mistake in the command line is explained" with scenarios {
@@ -108,7 +109,7 @@ AlwaysZero is Random {
 
 test "runs that draw the same number at once all keep their sheets"
     with Random = AlwaysZero {}, Fs, Disk, FileInfo, FileControl = FakeDisk.new() {
-  options = Options { weights: [1, 2], seed: none, easy: false, out: none }
+  options = Options { weights: [1, 2], seed: none, easy: false, out: none, replace: false }
   _ = tasks.map([1, 2, 3], _ => make_and_save(options))
   expect io.list_names("puzzles")
     == ["0-key.svg", "0-puzzle.svg", "1-key.svg", "1-puzzle.svg", "2-key.svg", "2-puzzle.svg"]
