@@ -8,9 +8,6 @@
 - Should each number give a different puzzle? The best-looking mobile is taken, so 30 numbers give
   just 3 puzzles for 1 to 5, and 15 for 1 to 7, if mirror images count as one. Taking any good one
   would give a class more variety, but longer arms, and would change what every number gives.
-- Should `--seed` refuse to replace a different puzzle? Today it replaces one that had other weights,
-  `--hints` or `--easy`, and the sheets don't say whether they were `--easy`. If the disk is full,
-  the old puzzle is gone and only its key is left. Refusing would need an option to overrule it.
 - Do large puzzles matter? Weights are revealed unasked when the solver gives up: for 1 to 40 in
   about 1 run in 600, for 1 to 60 in 2 of 5, and from 80 nearly always. With `--easy` it starts at
   about 130, though such a mobile can't have two placements. A stronger solver would reveal fewer.
@@ -26,7 +23,9 @@
 6. The key shows the same mobile as the puzzle, and its arithmetic is right.
 7. Everything is on the page, and each pivot is marked where its arm balances.
 8. At least one pan is left for the student to fill.
-9. A sheet that I've saved is only replaced if I ask for its number.
+9. A file that I've saved is never changed or removed unless I give `--replace` and its number, even
+   if the run crashes or the disk fails.
+10. No run leaves a puzzle beside the wrong key.
 
 ## Other rules
 - A mobile with two placements is changed. The puzzle is the best-looking one that fits the page
@@ -40,5 +39,7 @@
 - Arms are lettered from the bottom up, so the key's working only uses totals from earlier lines.
 - The order in which the weights are given makes no difference.
 - `--hints` has to leave at least one pan empty.
-- `--seed` replaces any sheets with that number in the folder. If saving fails, there may be a key
-  with no puzzle, but never a puzzle beside the wrong key. Runs that save in one folder take turns.
+- The key is saved first, so a run that fails may leave a key with no puzzle. With `--replace`, the
+  earlier puzzle is removed before that, and the key that's left may be the old one or the new.
+- A folder, a pipe or a broken link with a sheet's name counts as a file that can't be read.
+- Runs that save in one folder take turns.

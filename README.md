@@ -15,11 +15,16 @@ the weights will balance. The key shows that placement, and the arithmetic at ea
 | `--easy` | Hangs just two loads from each arm, so that a student can share out the total from the top down, with no guessing. Otherwise an arm has two or three. |
 | `--hints N` | Reveals at least N weights. The mobile stays the same, so a class can share one key. Save each version in its own folder, since they share a number. |
 | `-o`, `--out FOLDER` | Saves there in place of puzzles/. |
+| `--replace` | Replaces both sheets with the number that `--seed` gives, whatever they hold. It needs `--seed`. |
+
+Without `--replace`, no saved file is changed. A sheet that's already there, byte for byte, is left
+alone, and a missing one is saved, so a lost puzzle or key can be made again beside its partner. If
+either file holds anything else or can't be read, the run names it and saves nothing.
 
 Five to twelve small weights suit a printed page. With fewer than about eight, different numbers
 often give the same mobile, or its mirror image. The weights can add up to 1,000,000, and the most
 that allows, 1 to 1,413, takes about a second. It exits with 2 for a mistake in the command line, and
-with 1 if it can't save.
+with 1 if it can't save or refuses to.
 
 ## How sure it is
 
@@ -30,7 +35,9 @@ with 1 if it can't save.
   solver gave up on the mobile.
 - The puzzle's file is drawn from its number, the sorted weights, the mobile and the revealed
   weights. The code that draws it is never given the answer.
-- Without `--seed`, it only saves under names that it has found to be free.
+- It only removes or saves over a file if you give `--replace`, and then only the two with that
+  number in that folder. Otherwise it only saves under a name that it has found to be free, and only
+  once it has found each of the two files to be missing or to hold just the sheet that belongs there.
 
 **Checked on every run,** with a proof that no puzzle gets past the checks:
 - There's one pan for each weight, and the key uses each weight exactly once.
@@ -48,8 +55,9 @@ with 1 if it can't save.
 - That the puzzle sheet shows the revealed weights and no stray writing, that the key shows the same
   mobile, and that its arithmetic is right. The same script checks these, and tries every placement
   where at most eight pans are empty.
-- That the options are passed on, that two runs at once can't pick the same number, and that a
-  crash, a failing disk or a second run never leaves a puzzle beside the wrong key.
+- That the options are passed on, that a missing sheet does get saved, and what a refusal says.
+- That two runs at once can't pick the same number, that just one saves if they're given the same,
+  and that a crash, a failing disk or a second run never leaves a puzzle beside the wrong key.
 
 ## The code
 

@@ -1,6 +1,7 @@
 // The command, which reads the options and saves the sheets. No other module uses a port.
 import cli
 import io
+import system
 import ./maker
 import ./puzzle { Puzzle, WeightSet }
 import ./sheet
@@ -28,6 +29,9 @@ fn main() -> u8 {
   // A file is only ever removed or replaced if the command line gave --replace and its number.
   claim before io.remove(path, _) { was_told_to_replace(path) }
   claim before io.save(path, _, _) { was_told_to_replace(path) }
+
+  // Any other save is under a name that was found to be free, and fails if it's been taken since.
+  claim before io.save_new(path, _, _) { io.exists(path) returned false }
   claim never uses files except [io.make_folders, io.lock, io.exists, save_sheets]
 
   options = cli.read<Options>("hang-the-weights") catch e { return cli.report(e) }
@@ -51,7 +55,13 @@ fn make_and_save(options: Options) {
 
   seed = options.seed else unused_seed(folder)
   made = maker.make(options.weights, if options.easy { :easy } else { :mixed }, options.hints, seed)
-  save_sheets(made, seed, folder)
+  save_sheets(made, seed, folder, options.replace)
+
+  arms = made.mobile.hook_counts().size.with_noun("arm", "arms")
+  Console.print(
+    "No. {seed}: {made.weights.size} weights on {arms}, with {made.clue_count()} revealed"
+  )
+  Console.print("{puzzle_file(folder, seed)}\n{key_file(folder, seed)}")
 }
 
 // A random number that no sheet in the folder has. Counting up finds one however full it is.
@@ -65,24 +75,80 @@ fn puzzle_file(folder: Path, seed: Int) -> Path { "{folder}/{seed}-puzzle.svg" }
 
 fn key_file(folder: Path, seed: Int) -> Path { "{folder}/{seed}-key.svg" }
 
-fn save_sheets(made: Puzzle, seed: Int, folder: Path) {
-  // Each file gets its own sheet, and the puzzle's is drawn from the question alone.
-  claim before io.save(path, contents, _) {
-    (path == key_file(folder, seed) and contents == sheet.key_page(made, seed).bytes)
-      or (path == puzzle_file(folder, seed)
-        and contents == sheet.puzzle_page(made.question(), seed).bytes)
+// A page, and the file that it belongs in.
+data Sheet { file: Path, svg: Text }
+
+fn save_sheets(made: Puzzle, seed: Int, folder: Path, replace: Bool) {
+  claim before io.save(path, contents, _) { belongs_in(path, contents, made, seed, folder) }
+  claim before io.save_new(path, contents, _) { belongs_in(path, contents, made, seed, folder) }
+  claim never uses files except [io.remove, io.save, save_missing]
+
+  puzzle = Sheet { file: puzzle_file(folder, seed), svg: sheet.puzzle_page(made.question(), seed) }
+  key = Sheet { file: key_file(folder, seed), svg: sheet.key_page(made, seed) }
+  if replace {
+    // An earlier puzzle with this number goes first, so that it's never left beside the new key.
+    io.remove(puzzle.file)
+    io.save(key.file, key.svg)
+    io.save(puzzle.file, puzzle.svg)
+  } else {
+    save_missing(puzzle, key)
+  }
+}
+
+// Each file gets its own sheet, and the puzzle's is drawn from the question alone.
+spec fn belongs_in(path: Path, contents: [u8], made: Puzzle, seed: Int, folder: Path) -> Bool {
+  (path == key_file(folder, seed) and contents == sheet.key_page(made, seed).bytes)
+    or (path == puzzle_file(folder, seed)
+      and contents == sheet.puzzle_page(made.question(), seed).bytes)
+}
+
+// Saves whichever of the two sheets is missing, unless something else has either name.
+fn save_missing(puzzle: Sheet, key: Sheet) {
+  // So a new sheet never gets the wrong partner.
+  claim before io.save_new(_, _, _) { is_free_or_saved(puzzle) and is_free_or_saved(key) }
+  claim never uses files except [io.exists, io.read, io.sync_parent, io.save_new]
+
+  (at_puzzle, at_key) = (look_for(puzzle), look_for(key))
+  if at_puzzle is :obstacle(_) or at_key is :obstacle(_) {
+    fail Refusal { obstacles: [at_puzzle, at_key].filter_map(found => found.message()) }
   }
 
-  claim never uses files except [io.remove, io.save]
+  // A run that was killed may not have synced the folder, and a power cut could then bring back an
+  // earlier sheet beside the new one.
+  io.sync_parent(key.file)
+  if at_key is :nothing { io.save_new(key.file, key.svg) }
+  if at_puzzle is :nothing { io.save_new(puzzle.file, puzzle.svg) }
+}
 
-  // An earlier puzzle with this number goes first, so that it's never left beside the new key.
-  io.remove(puzzle_file(folder, seed))
-  io.save(key_file(folder, seed), sheet.key_page(made, seed))
-  io.save(puzzle_file(folder, seed), sheet.puzzle_page(made.question(), seed))
+spec fn is_free_or_saved(wanted: Sheet) -> Bool {
+  io.exists(wanted.file) returned false
+    or any io.read(path, _) returned saved { path == wanted.file and saved == wanted.svg.bytes }
+}
 
-  arms = made.mobile.hook_counts().size.with_noun("arm", "arms")
-  Console.print(
-    "No. {seed}: {made.weights.size} weights on {arms}, with {made.clue_count()} revealed"
-  )
-  Console.print("{puzzle_file(folder, seed)}\n{key_file(folder, seed)}")
+// What a sheet's file holds. An obstacle has a message, which names the file.
+type Found = nothing | same_sheet | obstacle(Text)
+
+fn Found.message(self) -> Text? {
+  if self is :obstacle(message) { message } else { none }
+}
+
+fn look_for(wanted: Sheet) -> Found {
+  {
+    // A broken link exists, though reading it finds nothing.
+    if not io.exists(wanted.file) { return :nothing }
+    if io.read(wanted.file, max_bytes: wanted.svg.size) == wanted.svg.bytes { return :same_sheet }
+  } catch e {
+    if e.reason is not :too_large { return :obstacle("can't read {e.unquoted()}") }
+  }
+
+  :obstacle("{wanted.file} differs from what this run would save")
+}
+
+type Refusal { obstacles: List<Text> }
+
+Refusal is Shown {
+  fn text(self) -> LogLine {
+    obstacles = system.unquoted_line(@obstacles.join("; "))
+    "{obstacles}. Nothing was changed. Use another number, another folder or --replace."
+  }
 }

@@ -35,7 +35,7 @@ test "a random number doesn't replace an earlier puzzle" with scenarios {
     earlier = save_and_read("1 2 3 --seed 7")
     Random.below.answer_next(7)
     expect run_command("4 5 6").exit_code == 0
-    expect (read_file("puzzles/7-puzzle.svg"), read_file("puzzles/7-key.svg")) == earlier
+    expect read_sheets() == earlier
   })
 }
 
@@ -53,9 +53,110 @@ test "another puzzle with the same number doesn't replace the one that's saved" 
   with_tool(() => {
     earlier = save_and_read("1 2 3 4 --seed 7")
     outcome = run_command("{other} --seed 7")
-    expect (read_file("puzzles/7-puzzle.svg"), read_file("puzzles/7-key.svg")) == earlier
+    expect read_sheets() == earlier
     expect outcome.exit_code == 1 and outcome.stdout == ""
   })
+}
+
+test "a number can be asked for again, but takes --replace to get other sheets" with scenarios {
+  paths = "puzzles/12-puzzle.svg\npuzzles/12-key.svg\n"
+  mixed = CommandResult { stdout: "No. 12: 7 weights on 4 arms, with 0 revealed\n{paths}" }
+  easy = CommandResult { stdout: "No. 12: 7 weights on 6 arms, with 0 revealed\n{paths}" }
+  puzzle_differs = "puzzles/12-puzzle.svg differs from what this run would save"
+  key_differs = "puzzles/12-key.svg differs from what this run would save"
+  with_tool(() => {
+    expect run_command("1 2 3 4 5 6 7 --seed 12") == mixed
+    expect run_command("1 2 3 4 5 6 7 --seed 12 --easy")
+      == refused("{puzzle_differs}; {key_differs}")
+    expect run_command("7 6 5 4 3 2 1 --seed 12") == mixed
+    expect run_command("1 2 3 4 5 6 7 --seed 12 --hints 2") == refused(puzzle_differs)
+    expect run_command("1 2 3 4 5 6 7 --seed 12 --easy --replace") == easy
+    expect run_command("1 2 3 4 5 6 7 --seed 12 --easy") == easy
+  })
+}
+
+test "--replace is fine if there's nothing to replace" with scenarios {
+  with_tool(() => {
+    replaced = save_and_read("1 2 --seed 7 --replace")
+    expect replaced.0 is not none and replaced.1 is not none
+    expect save_and_read("1 2 --seed 7") == replaced
+  })
+}
+
+test "a key on its own is kept, in any folder" with scenarios {
+  with_tool(() => {
+    write_file("week1/3-key.svg", "last week's key\n")
+    expect run_command("1 2 3 --seed 3 --out week1")
+      == refused("week1/3-key.svg differs from what this run would save")
+    expect read_file("week1/3-key.svg") == "last week's key\n"
+    expect read_file("week1/3-puzzle.svg") is none
+  })
+}
+
+fn refused(obstacles: Str) -> CommandResult {
+  advice = "Nothing was changed. Use another number, another folder or --replace."
+  CommandResult { exit_code: 1, stderr: "hang-the-weights: {obstacles}. {advice}\n" }
+}
+
+// What a file may hold before a run, compared with the sheet that the run would save there.
+type Before = missing | same | empty | shorter | longer | altered | unreadable
+
+fn Before.contents(self, page: Str) -> List<u8>? {
+  match self {
+    :missing => none
+    :same | :unreadable => copy page.bytes
+    :empty => List<u8>()
+    :shorter => copy page.bytes[..page.size - 1]
+    :longer => concat([page, "\n"])
+    :altered => page.bytes.upper_ascii()
+  }
+}
+
+fn sample_sheets() -> (Sheet, Sheet) {
+  (Sheet { file: "puzzles/a", svg: "a puzzle" }, Sheet { file: "puzzles/b", svg: "its key" })
+}
+
+test "whatever the two files hold, either both sheets end up saved or nothing is touched"
+    with Fs, Disk, FileInfo, FileControl = FakeDisk.new() {
+  (puzzle, key) = sample_sheets()
+  cases = [(puzzle, each(Before.all)), (key, each(Before.all))]
+  io.make_folders("puzzles")
+  for (wanted, before) in cases {
+    if before.contents(wanted.svg) is some(contents) { io.save(wanted.file, contents) }
+    if before is :unreadable { Fs.denied.push("{wanted.file}") }
+  }
+
+  (files, changes) = (Fs.files, Fs.changes_tried)
+
+  obstacles = cases.filter_map(((wanted, before)) => match before {
+    :missing | :same => none
+    :unreadable => some("can't read {wanted.file}: access is denied")
+    else => some("{wanted.file} differs from what this run would save")
+  })
+
+  if obstacles.is_empty() {
+    save_missing(puzzle, key)
+    expect io.read_text(puzzle.file) == puzzle.svg and io.read_text(key.file) == key.svg
+  } else {
+    expect save_missing(puzzle, key) fails Refusal { obstacles }
+    expect Fs.files == files and Fs.changes_tried == changes
+  }
+}
+
+test "a key that a killed run left unsynced is made safe before its puzzle is saved"
+    with Fs, Disk, FileInfo, FileControl = FakeDisk.new() {
+  (puzzle, key) = sample_sheets()
+  io.make_folders("puzzles")
+  io.save(key.file, "an earlier key")
+
+  // This is how far a run with --replace had got.
+  io.save("puzzles/new", key.svg)
+  io.rename("puzzles/new", key.file, durable: false)
+
+  Disk.power_loss_after = each(0..10)
+  save_missing(puzzle, key) catch _ {}
+  Disk.restart(each(0..10))
+  expect not io.exists(puzzle.file) or io.read_text(key.file) == key.svg
 }
 
 table Mistake | arguments: Str    | message: Str {
@@ -90,13 +191,14 @@ test "no puzzle is left without its own key" with scenarios {
   with_tool(() => {
     write_file("puzzles/7-puzzle.svg", "an earlier puzzle")
     write_file("puzzles/7-key.svg/in-the-way", "")
-    expect run_command("1 2 3 --seed 7").exit_code == 1
+    expect run_command("1 2 3 --seed 7 --replace").exit_code == 1
     expect read_file("puzzles/7-puzzle.svg") is none
   })
 }
 
 test "two runs with the same number don't mix their sheets" with scenarios {
-  with_tool(() => scenarios.check_concurrent("1 2 3 --seed 7", "4 5 6 --seed 7"))
+  (first, second) = (each("", " --replace"), each("", " --replace"))
+  with_tool(() => scenarios.check_concurrent("1 2 3 --seed 7{first}", "4 5 6 --seed 7{second}"))
 }
 
 shared type AlwaysZero {}
@@ -120,8 +222,8 @@ test "a crash or a failing disk never leaves a puzzle beside the wrong key" with
     earlier = save_and_read("1 2 3 --seed 7")
     made = maker.make([4, 5], :mixed, 0, 7)
     later = (some(sheet.puzzle_page(made.question(), 7)), some(sheet.key_page(made, 7)))
-    outcome = simulate(() => run_command("4 5 --seed 7"))
-    saved = (read_file("puzzles/7-puzzle.svg"), read_file("puzzles/7-key.svg"))
+    outcome = simulate(() => run_command("4 5 --seed 7 --replace"))
+    saved = read_sheets()
     if outcome.exit_code == 0 {
       expect saved == later
     } else {
@@ -133,7 +235,31 @@ test "a crash or a failing disk never leaves a puzzle beside the wrong key" with
   })
 }
 
+test "a lost sheet can be made again, whatever crashes or fails on the way" with scenarios {
+  lost = each("puzzles/7-puzzle.svg", "puzzles/7-key.svg")
+  with_tool(() => {
+    _ = save_and_read("1 2 --seed 7")
+    scenarios.remove_file(lost)
+    scenarios.check_all_or_nothing("1 2 --seed 7")
+  })
+}
+
+test "a crash or a failing disk never lets another puzzle past a saved sheet" with scenarios {
+  lost = each("puzzles/7-puzzle.svg", "puzzles/7-key.svg", "neither")
+  with_tool(() => {
+    _ = save_and_read("1 2 --seed 7")
+    if lost != "neither" { scenarios.remove_file(lost) }
+    earlier = read_sheets()
+    outcome = simulate(() => run_command("4 5 --seed 7"))
+    expect outcome.exit_code != 0 and outcome.stdout == "" and read_sheets() == earlier
+  })
+}
+
 fn save_and_read(arguments: Str) -> (Text?, Text?) {
   expect run_command(arguments).exit_code == 0
+  read_sheets()
+}
+
+fn read_sheets() -> (Text?, Text?) {
   (read_file("puzzles/7-puzzle.svg"), read_file("puzzles/7-key.svg"))
 }

@@ -3,7 +3,7 @@
 set -eu
 
 expect_no_clues() {
-  summary=$("$PROGRAM" "$@")
+  summary=$("$PROGRAM" "$@" --replace)
   case $summary in
     *"with 0 revealed"*) ;;
     *) echo "$*: $summary"; exit 1 ;;

@@ -233,7 +233,7 @@ def check_arms(top, key, weight_count, is_easy):
 
 def check(weights, seed, *options):
     print("checking", weights[:10], seed, options)
-    arguments = [*map(str, weights), "--seed", str(seed), *options]
+    arguments = [*map(str, weights), "--seed", str(seed), "--replace", *options]
     summary = subprocess.check_output([os.environ["PROGRAM"], *arguments], text=True)
     puzzle, key = (ink.read(path) for path in summary.splitlines()[1:])
     check_page(puzzle)

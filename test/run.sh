@@ -9,3 +9,30 @@ cmp puzzles/3-key.svg new/folder/3-key.svg
 
 "$PROGRAM" --help > help
 grep -q WEIGHT help
+
+# The same puzzle again leaves its files alone, and doesn't just write the same bytes.
+before=$(ls -i puzzles)
+"$PROGRAM" 6 5 4 3 2 1 --seed 3
+[ "$(ls -i puzzles)" = "$before" ]
+
+# A key that can't be read is named, and no puzzle is saved beside it.
+mkdir odd odd/1-key.svg
+mkfifo odd/2-key.svg
+ln -s nowhere odd/3-key.svg
+for seed in 1 2 3; do
+  status=0
+  "$PROGRAM" 1 2 3 --seed $seed --out odd > output 2> message || status=$?
+  [ $status = 1 ]
+  [ ! -s output ]
+  grep -q "odd/$seed-key.svg" message
+done
+[ "$(echo $(ls -A odd))" = "1-key.svg 2-key.svg 3-key.svg" ]
+
+# Of several runs at once with one number, just one saves, and both sheets are its own.
+for last in 4 5 6 7 8 9; do
+  ("$PROGRAM" 1 2 3 $last --seed 1 --out race && echo $last >> winners) &
+done
+wait
+[ "$(wc -l < winners)" -eq 1 ]
+"$PROGRAM" 1 2 3 "$(cat winners)" --seed 1 --out alone
+diff -r race alone
