@@ -26,6 +26,7 @@
 9. A file that I've saved is never changed or removed unless I give `--replace` and its number, even
    if the run crashes or the disk fails.
 10. No run leaves a puzzle beside the wrong key.
+11. What's printed on a puzzle sheet is enough to make its key again.
 
 ## Other rules
 - A mobile with two placements is changed. The puzzle is the best-looking one that fits the page
@@ -33,6 +34,8 @@
 - The solver's work is bounded, and from about 16 weights it may give up on a mobile. Once it has
   given up on eight (fewer above 375 weights, down to two), it takes the best-looking of those, and
   weights are revealed until it can finish. That may reveal more than the puzzle strictly needs.
+- Both sheets are headed "No. 12 (easy)" whenever `--easy` is given, even for two or three weights,
+  where it doesn't change the mobile. A mobile that happens to be easy without it isn't marked.
 - Two weights make a single arm. Three or more always branch.
 - No load hangs from a pivot itself. If one is too near to see its side, its tag has an arrow.
 - A rod has a dot at each unit of length, unless the units are too small to tell apart.

@@ -12,7 +12,7 @@ the weights will balance. The key shows that placement, and the arithmetic at ea
 | Option | What it does |
 |-|-|
 | `--seed N` | Makes puzzle number N, which is printed on both sheets. The same weights, number and `--easy` give the same mobile. Without it, a number is picked that's free in the folder. |
-| `--easy` | Hangs just two loads from each arm, so that a student can share out the total from the top down, with no guessing. Otherwise an arm has two or three. |
+| `--easy` | Hangs just two loads from each arm, so that a student can share out the total from the top down, with no guessing. Otherwise an arm has two or three. Both sheets say so, as in "No. 12 (easy)". |
 | `--hints N` | Reveals at least N weights. The mobile stays the same, so a class can share one key. Save each version in its own folder, since they share a number. |
 | `-o`, `--out FOLDER` | Saves there in place of puzzles/. |
 | `--replace` | Replaces both sheets with the number that `--seed` gives, whatever they hold. It needs `--seed`. |
@@ -20,6 +20,10 @@ the weights will balance. The key shows that placement, and the arithmetic at ea
 Without `--replace`, no saved file is changed. A sheet that's already there, byte for byte, is left
 alone, and a missing one is saved, so a lost puzzle or key can be made again beside its partner. If
 either file holds anything else or can't be read, the run names it and saves nothing.
+
+A puzzle sheet has all that it takes to make its key again: the weights, the number and whether it's
+easy. To save the key beside a puzzle that has hints, give `--hints` with the number that are crossed
+off. Easy sheets from before they were marked count as different, so remake those in another folder.
 
 Five to twelve small weights suit a printed page. With fewer than about eight, different numbers
 often give the same mobile, or its mirror image. The weights can add up to 1,000,000, and the most
@@ -33,8 +37,8 @@ with 1 if it can't save or refuses to.
   arm. The solver can't overlook one.
 - At least one pan is left empty. Just as many weights are revealed as you ask for, or more if the
   solver gave up on the mobile.
-- The puzzle's file is drawn from its number, the sorted weights, the mobile and the revealed
-  weights. The code that draws it is never given the answer.
+- The puzzle's file is drawn from its number, whether it's easy, the sorted weights, the mobile and
+  the revealed weights. The code that draws it is never given the answer.
 - It only removes or saves over a file if you give `--replace`, and then only the two with that
   number in that folder. Otherwise it only saves under a name that it has found to be free, and only
   once it has found each of the two files to be missing or to hold just the sheet that belongs there.
@@ -55,6 +59,8 @@ with 1 if it can't save or refuses to.
 - That the puzzle sheet shows the revealed weights and no stray writing, that the key shows the same
   mobile, and that its arithmetic is right. The same script checks these, and tries every placement
   where at most eight pans are empty.
+- That the headings are right and keep clear of the title, and that what's printed on a puzzle makes
+  its key again, byte for byte. That script checks these too.
 - That the options are passed on, that a missing sheet does get saved, and what a refusal says.
 - That two runs at once can't pick the same number, that just one saves if they're given the same,
   and that a crash, a failing disk or a second run never leaves a puzzle beside the wrong key.

@@ -2,6 +2,7 @@
 import cli
 import io
 import system
+import ./builder { Style }
 import ./maker
 import ./puzzle { Puzzle, WeightSet }
 import ./sheet
@@ -49,13 +50,20 @@ spec fn was_told_to_replace(path: Path) -> Bool {
 }
 
 fn make_and_save(options: Options) {
+  // The sheets are headed with the number and the style that their puzzle was made from.
+  claim before save_sheets(made, seed, style, _, _) {
+    maker.make(options.weights, style, options.hints, seed) returned made
+      and (style is :easy) == options.easy
+  }
+
   folder = options.folder()
   io.make_folders(folder)
   _lock = io.lock("{folder}/")  // Another run may be saving sheets with the same number.
 
   seed = options.seed else unused_seed(folder)
-  made = maker.make(options.weights, if options.easy { :easy } else { :mixed }, options.hints, seed)
-  save_sheets(made, seed, folder, options.replace)
+  style: Style = if options.easy { :easy } else { :mixed }
+  made = maker.make(options.weights, style, options.hints, seed)
+  save_sheets(made, seed, style, folder, options.replace)
 
   arms = made.mobile.hook_counts().size.with_noun("arm", "arms")
   Console.print(
@@ -78,13 +86,20 @@ fn key_file(folder: Path, seed: Int) -> Path { "{folder}/{seed}-key.svg" }
 // A page, and the file that it belongs in.
 data Sheet { file: Path, svg: Text }
 
-fn save_sheets(made: Puzzle, seed: Int, folder: Path, replace: Bool) {
-  claim before io.save(path, contents, _) { belongs_in(path, contents, made, seed, folder) }
-  claim before io.save_new(path, contents, _) { belongs_in(path, contents, made, seed, folder) }
+fn save_sheets(made: Puzzle, seed: Int, style: Style, folder: Path, replace: Bool) {
+  claim before io.save(path, contents, _) { belongs_in(path, contents, made, seed, style, folder) }
+  claim before io.save_new(path, contents, _) {
+    belongs_in(path, contents, made, seed, style, folder)
+  }
+
   claim never uses files except [io.remove, io.save, save_missing]
 
-  puzzle = Sheet { file: puzzle_file(folder, seed), svg: sheet.puzzle_page(made.question(), seed) }
-  key = Sheet { file: key_file(folder, seed), svg: sheet.key_page(made, seed) }
+  puzzle = Sheet {
+    file: puzzle_file(folder, seed),
+    svg: sheet.puzzle_page(made.question(), seed, style),
+  }
+
+  key = Sheet { file: key_file(folder, seed), svg: sheet.key_page(made, seed, style) }
   if replace {
     // An earlier puzzle with this number goes first, so that it's never left beside the new key.
     io.remove(puzzle.file)
@@ -96,10 +111,17 @@ fn save_sheets(made: Puzzle, seed: Int, folder: Path, replace: Bool) {
 }
 
 // Each file gets its own sheet, and the puzzle's is drawn from the question alone.
-spec fn belongs_in(path: Path, contents: [u8], made: Puzzle, seed: Int, folder: Path) -> Bool {
-  (path == key_file(folder, seed) and contents == sheet.key_page(made, seed).bytes)
+spec fn belongs_in(
+  path: Path,
+  contents: [u8],
+  made: Puzzle,
+  seed: Int,
+  style: Style,
+  folder: Path,
+) -> Bool {
+  (path == key_file(folder, seed) and contents == sheet.key_page(made, seed, style).bytes)
     or (path == puzzle_file(folder, seed)
-      and contents == sheet.puzzle_page(made.question(), seed).bytes)
+      and contents == sheet.puzzle_page(made.question(), seed, style).bytes)
 }
 
 // Saves whichever of the two sheets is missing, unless something else has either name.

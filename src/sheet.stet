@@ -1,5 +1,6 @@
 // The pages that get printed.
 import markup
+import ./builder { Style }
 import ./mobile { Weight }
 import ./picture { ink, paper }
 import ./puzzle { Puzzle, Question }
@@ -13,8 +14,8 @@ const shade = "#f3f1ea"
 // A strip of a page, which is drawn with (0, 0) at its top left, and is centered on the page.
 data Block { svg: Html, width: Int, height: Int }
 
-pub fn puzzle_page(question: Question, seed: Int) -> Text {
-  instructions = heading("Hang the Weights", seed, [
+pub fn puzzle_page(question: Question, seed: Int, style: Style) -> Text {
+  instructions = heading("Hang the Weights", seed, style, [
     "Put one weight in each pan, using each weight once, so that every arm balances at its pivot.",
     "A load's pull is its weight × its distance from the pivot, which is on its tag. An arm balances",
     "when the pulls on its left add up to the pulls on its right. A hanging arm weighs as much as",
@@ -28,8 +29,8 @@ pub fn puzzle_page(question: Question, seed: Int) -> Text {
   ])
 }
 
-pub fn key_page(made: Puzzle, seed: Int) -> Text {
-  explanation = heading("Hang the Weights: Key", seed, [
+pub fn key_page(made: Puzzle, seed: Int, style: Style) -> Text {
+  explanation = heading("Hang the Weights: Key", seed, style, [
     "This is the only placement that works. Each pull below is a weight × its distance from the pivot.",
     "A letter after a weight means that it's the total of that hanging arm.",
   ])
@@ -63,10 +64,12 @@ fn page(blocks: [Block]) -> Text {
   document.xml()
 }
 
-fn heading(title: Str, seed: Int, lines: [Str]) -> Block {
+// The number and the style, with the weights, are all that it takes to make the key again.
+fn heading(title: Str, seed: Int, style: Style, lines: [Str]) -> Block {
+  number = if style is :easy { "No. {seed} (easy)" } else { "No. {seed}" }
   var svg: Html = """
     <text y="28" font-family="Georgia, serif" font-size="34" font-weight="bold">{title}</text>
-    <text x="{min_content_width}" y="28" text-anchor="end" fill="{faint}">No. {seed}</text>
+    <text x="{min_content_width}" y="28" text-anchor="end" fill="{faint}">{number}</text>
     <line x2="{min_content_width}" y1="44" y2="44" stroke="{ink}" stroke-width="2"/>
 
     """

@@ -7,6 +7,7 @@ import itertools
 import math
 import os
 import random
+import re
 import subprocess
 
 import ink
@@ -186,6 +187,26 @@ def check_page(page):
             assert not any(a.box.overlaps(b.box) for a, b in zip(weights, weights[1:]))
 
 
+def check_heading(page, expected):
+    title, number, *_ = page.children[1].children
+    assert number.text == expected
+    assert title.box.right + MIN_VISIBLE < number.box.left, "the number runs into the title"
+
+
+def check_key_can_be_made_again(puzzle, key_path):
+    """Loses the key, and asks for it by what's printed on the puzzle alone."""
+    heading = puzzle.children[1].children[1].text
+    seed, easy = re.fullmatch(r"No\. (\d+)( \(easy\))?", heading).groups()
+    arguments = [each.label("weight") for each in puzzle.of_class("tray")]
+    arguments += ["--seed", seed, "--hints", str(len(puzzle.of_class("used")))]
+    arguments += ["--easy"] if easy else []
+
+    os.replace(key_path, "lost.svg")
+    subprocess.check_output([os.environ["PROGRAM"], *arguments])
+    with open(key_path, "rb") as made_again, open("lost.svg", "rb") as lost:
+        assert made_again.read() == lost.read(), "that's another puzzle's key"
+
+
 # The markup of each kind of thing that has to look the same on every puzzle sheet.
 looks = {}
 
@@ -194,11 +215,10 @@ def markup(element):
     return element.tag, element.attributes, element.text, list(map(markup, element.children))
 
 
-def check_gives_nothing_away(puzzle, seed):
+def check_gives_nothing_away(puzzle):
     """The only writing is the labels and the usual heading, and no pan or weight is marked."""
     _paper, heading, tray, mobile = puzzle.children
-    title, number, *rest = heading.children
-    assert number.text == f"No. {seed}"
+    title, _number, *rest = heading.children
     seen = [("heading", [markup(each) for each in [title, *rest]])]
 
     # What these labels say is compared with the key.
@@ -238,7 +258,10 @@ def check(weights, seed, *options):
     puzzle, key = (ink.read(path) for path in summary.splitlines()[1:])
     check_page(puzzle)
     check_page(key)
-    check_gives_nothing_away(puzzle, seed)
+    for page in (puzzle, key):
+        check_heading(page, f"No. {seed} (easy)" if "--easy" in options else f"No. {seed}")
+    check_gives_nothing_away(puzzle)
+    check_key_can_be_made_again(puzzle, summary.splitlines()[2])
     (top, pans), (key_top, key_pans) = read_mobile(puzzle), read_mobile(key)
 
     assert shape(top) == shape(key_top)
@@ -290,11 +313,12 @@ for seed in range(40):
     heaviest = dice.choice([20, 50, 200, 5_000, 140_000])
     check(dice.sample(range(1, heaviest), dice.randint(2, 7)), seed)
 
-# The extremes: the longest arm, the widest spread of weights, and the most weights.
+# The extremes: the longest arm, the widest spread of weights, the most weights and the longest number.
 check([1, 999_999], 1)
 check([2**power for power in range(19)], 1)
 check([100_003, 200_017, 54_321, 7, 333_333, 99, 12_345], 5)
 check(one_to(1413), 1)
 check(one_to(1413), 1, "--easy")
+check(one_to(5), 2**56, "--easy", "--hints", "2")
 
 assert 2 * max(overhangs) < min(gaps), "the widest parts would collide if they were neighbors"
