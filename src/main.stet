@@ -92,6 +92,12 @@ fn save_sheets(made: Puzzle, seed: Int, style: Style, folder: Path, replace: Boo
     belongs_in(path, contents, made, seed, style, folder)
   }
 
+  // A new sheet never gets the wrong partner.
+  claim before io.save_new(_, _, _) {
+    is_free_or_holds(puzzle_file(folder, seed), sheet.puzzle_page(made.question(), seed, style))
+      and is_free_or_holds(key_file(folder, seed), sheet.key_page(made, seed, style))
+  }
+
   claim never uses files except [io.remove, io.save, save_missing]
 
   puzzle = Sheet {
@@ -124,10 +130,13 @@ spec fn belongs_in(
       and contents == sheet.puzzle_page(made.question(), seed, style).bytes)
 }
 
+spec fn is_free_or_holds(file: Path, page: Str) -> Bool {
+  io.exists(file) returned false
+    or any io.read(path, _) returned saved { path == file and saved == page.bytes }
+}
+
 // Saves whichever of the two sheets is missing, unless something else has either name.
 fn save_missing(puzzle: Sheet, key: Sheet) {
-  // So a new sheet never gets the wrong partner.
-  claim before io.save_new(_, _, _) { is_free_or_saved(puzzle) and is_free_or_saved(key) }
   claim never uses files except [io.exists, io.read, io.sync_parent, io.save_new]
 
   (at_puzzle, at_key) = (look_for(puzzle), look_for(key))
@@ -140,11 +149,6 @@ fn save_missing(puzzle: Sheet, key: Sheet) {
   io.sync_parent(key.file)
   if at_key is :nothing { io.save_new(key.file, key.svg) }
   if at_puzzle is :nothing { io.save_new(puzzle.file, puzzle.svg) }
-}
-
-spec fn is_free_or_saved(wanted: Sheet) -> Bool {
-  io.exists(wanted.file) returned false
-    or any io.read(path, _) returned saved { path == wanted.file and saved == wanted.svg.bytes }
 }
 
 // What a sheet's file holds. An obstacle has a message, which names the file.
