@@ -1,18 +1,7 @@
 # Notes
 
 ## Open questions
-- The spec doesn't say how many things hang from an arm. If it's always two, the total fixes every
-  weight, and two placements could never work. So an arm has two or three hooks.
-- The spec gives no sizes. The weights are whole numbers that add up to at most 1,000,000, which
-  keeps every pull exact in 64 bits. That's the only limit.
-- Should each number give a different puzzle? The best-looking mobile is taken, so 30 numbers give
-  just 3 puzzles for 1 to 5, and 15 for 1 to 7, if mirror images count as one. Taking any good one
-  would give a class more variety, but longer arms, and would change what every number gives.
-- Do large puzzles matter? Weights are revealed unasked when the solver gives up: for 1 to 40 in
-  about 1 run in 600, for 1 to 60 in 2 of 5, and from 80 nearly always. With `--easy` it starts at
-  about 130, though such a mobile can't have two placements. A stronger solver would reveal fewer.
-- Should the key mark the revealed weights? It doesn't, so that it can be shared. But it says that
-  its placement is the only one that works, which for those large puzzles assumes their clues.
+None.
 
 ## Rules that must always hold
 1. Every weight that I give is used exactly once.
@@ -27,6 +16,7 @@
    if the run crashes or the disk fails.
 10. No run leaves a puzzle beside the wrong key.
 11. What's printed on a puzzle sheet is enough to make its key again.
+12. A number goes on giving the puzzle that was printed, even if another number gives the same one.
 
 ## Other rules
 - A mobile with two placements is changed. The puzzle is the best-looking one that fits the page
@@ -39,6 +29,7 @@
 - Two weights make a single arm. Three or more always branch.
 - No load hangs from a pivot itself. If one is too near to see its side, its tag has an arrow.
 - A rod has a dot at each unit of length, unless the units are too small to tell apart.
+- The key doesn't mark revealed weights, so that versions with and without hints can share it.
 - Arms are lettered from the bottom up, so the key's working only uses totals from earlier lines.
 - The order in which the weights are given makes no difference.
 - `--hints` has to leave at least one pan empty.

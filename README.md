@@ -30,6 +30,11 @@ often give the same mobile, or its mirror image. The weights can add up to 1,000
 that allows, 1 to 1,413, takes about a second. It exits with 2 for a mistake in the command line, and
 with 1 if it can't save or refuses to.
 
+From about 40 weights, some may be revealed though you didn't ask, because the solver gives up on
+ruling out other placements. That's rare up to 50, common at 60 and usual from 80. With `--easy` it
+starts at about 110, and nearly always happens from 120. The key's "only placement that works" then
+takes the revealed weights as given.
+
 ## How sure it is
 
 **Proved,** for every puzzle that gets made:
