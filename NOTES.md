@@ -16,7 +16,6 @@ None.
    if the run crashes or the disk fails.
 10. No run leaves a puzzle beside the wrong key.
 11. What's printed on a puzzle sheet is enough to make its key again.
-12. A number goes on giving the puzzle that was printed, even if another number gives the same one.
 
 ## Other rules
 - A mobile with two placements is changed. The puzzle is the best-looking one that fits the page
@@ -31,6 +30,7 @@ None.
 - A rod has a dot at each unit of length, unless the units are too small to tell apart.
 - The key doesn't mark revealed weights, so that versions with and without hints can share it.
 - Arms are lettered from the bottom up, so the key's working only uses totals from earlier lines.
+- A number goes on giving the puzzle that was printed, even if another number gives the same one.
 - The order in which the weights are given makes no difference.
 - `--hints` has to leave at least one pan empty.
 - The key is saved first, so a run that fails may leave a key with no puzzle. With `--replace`, the
