@@ -16,6 +16,10 @@ None.
    if the run crashes or the disk fails.
 10. No run leaves a puzzle beside the wrong key.
 11. What's printed on a puzzle sheet is enough to make its key again.
+12. No two sheets of a set group the weights alike.
+13. Every sheet of a set keeps every rule that a single puzzle does.
+14. A number such as 12 or 12-7 goes on giving the puzzle that was printed, whatever the size of the
+    set.
 
 ## Other rules
 - A mobile with two placements is changed. The puzzle is the best-looking one that fits the page
@@ -30,10 +34,21 @@ None.
 - A rod has a dot at each unit of length, unless the units are too small to tell apart.
 - The key doesn't mark revealed weights, so that versions with and without hints can share it.
 - Arms are lettered from the bottom up, so the key's working only uses totals from earlier lines.
-- A number goes on giving the puzzle that was printed, even if another number gives the same one.
+- Two numbers may give the same puzzle, and so may sheets of two different sets.
 - The order in which the weights are given makes no difference.
 - `--hints` has to leave at least one pan empty.
 - The key is saved first, so a run that fails may leave a key with no puzzle. With `--replace`, the
   earlier puzzle is removed before that, and the key that's left may be the old one or the new.
 - A folder, a pipe or a broken link with a sheet's name counts as a file that can't be read.
 - Runs that save in one folder take turns.
+- A puzzle's key is the other file of its pair. So 12, 12-7 and the set 12 can share a folder though
+  they have different weights, and `--replace` on one of them leaves the others alone.
+- Each sheet of a set is the best-looking mobile found that isn't like an earlier sheet, so with few
+  weights, the later sheets have longer arms.
+- Without `--easy`, a set of four weights may mix sheets that have a three-hook arm with sheets that
+  don't. It still stops at 15.
+- Two weights can't make a set, but `--sheet 1` works.
+- A sheet that's made alone has the line for a name too.
+- On the page to mark from, a row's number is the whole of it, as in "12-7". Pans only tie if they're
+  exactly in line, and revealed weights are listed like the rest.
+- A printed sheet is scaled to fit inside a quarter-inch margin. It isn't turned, however wide it is.
