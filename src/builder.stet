@@ -11,19 +11,37 @@ pub type Style =
 pub data Draft { mobile: Mobile, answer: List<Weight> }
 
 // Each arm takes the most compact of this many splits, and then of this many arrangements.
-const splits_to_try = 4
+pub const usual_splits = 4
 const arrangements_to_try = 8
 
-type Builder { style: Style, spacing: Spacing, rng: Rng, answer: List<Weight> = [] }
+type Builder {
+  style: Style,
+  spacing: Spacing,
+  splits_to_try: Size,
+  rng: Rng,
+  answer: List<Weight> = [],
+}
 
 // A finished part of the mobile, which is ready to hang from an arm.
 data Branch { mobile: Mobile, weight: Weight, outline: Outline }
 
-pub fn build(weights: [Weight], style: Style, spacing: Spacing, take rng: Rng) -> Draft {
+pub fn build(
+  weights: [Weight],
+  style: Style,
+  spacing: Spacing,
+  take rng: Rng,
+  splits_to_try: Size = usual_splits,
+) -> Draft {
   require not weights.is_empty()
 
   // Three weights on one arm wouldn't branch.
-  var builder = Builder { style: if weights.size == 3 { :easy } else { style }, spacing, rng }
+  var builder = Builder {
+    style: if weights.size == 3 { :easy } else { style },
+    spacing,
+    splits_to_try,
+    rng,
+  }
+
   top = builder.branch(weights)
   Draft { mobile: top.mobile, answer: builder.answer }
 }
@@ -46,7 +64,7 @@ fn Builder.branch(edit self, weights: [Weight]) -> Branch {
 fn Builder.split(edit self, weights: [Weight]) -> List<List<Weight>> {
   hook_count = if @style is :mixed and weights.size >= 3 and @rng.chance(0.6) { 3 } else { 2 }
   gaps = List.filled(hook_count - 1, Gap(@spacing))
-  splits = List.filled_by(splits_to_try, _ => random_split(weights, hook_count, edit @rng))
+  splits = List.filled_by(@splits_to_try, _ => random_split(weights, hook_count, edit @rng))
   best = splits.min_by(groups => {
     positions = lever.balance(groups.map(group => Weight(group.sum())), gaps)
     positions[hook_count - 1] - positions[0]

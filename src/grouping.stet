@@ -16,10 +16,14 @@ spec fn weights_below(mobile: Mobile, answer: [Weight]) -> [Weight] {
   pans_of(mobile).filter_map(pan => answer.get(pan))
 }
 
-pub fn of(mobile: Mobile, answer: [Weight]) -> Grouping {
-  claim every group: List<Weight> {
-    result.has(group) == (group.is_sorted() and has_group(mobile, answer, group))
+pub spec fn describes(groups: Grouping, mobile: Mobile, answer: [Weight]) -> Bool {
+  every group: List<Weight> {
+    groups.has(group) == (group.is_sorted() and has_group(mobile, answer, group))
   }
+}
+
+pub fn of(mobile: Mobile, answer: [Weight]) -> Grouping {
+  claim describes(result, mobile, answer)
 
   var groups = Set<List<Weight>>()
   :arm(hooks) = mobile else return groups

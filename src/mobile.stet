@@ -55,6 +55,11 @@ pub spec fn well_formed(mobile: Mobile) -> Bool {
     }
 }
 
+pub spec fn has_arm_with(mobile: Mobile, hook_count: Size) -> Bool {
+  :arm(hooks) = mobile else return false
+  hooks.size == hook_count or any hook in hooks { has_arm_with(hook.load, hook_count) }
+}
+
 // The placement keeps every weight that's already in a pan.
 pub spec fn completes(placement: [Weight], pans: [Weight?]) -> Bool {
   placement.size == pans.size
@@ -136,6 +141,8 @@ pub fn Mobile.weigh(self, pans: [Weight?]) -> Reading {
 
 // How many hooks each arm has, from the top arm down.
 pub fn Mobile.hook_counts(self) -> List<Size> {
+  claim every count: Size { result.has(count) == has_arm_with(self, count) }
+
   :arm(hooks) = self else return []
   [hooks.size] + hooks.flat_map(hook => hook.load.hook_counts())
 }

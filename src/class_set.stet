@@ -1,0 +1,143 @@
+// Makes a set of puzzles with the same weights, no two of which group them alike.
+import random
+import ./builder { Style }
+import ./grouping { has_group }
+import ./maker { Brief, Effort }
+import ./mobile { Weight, has_arm_with }
+import ./puzzle { Puzzle, WeightSet }
+import ./solver
+
+pub const max_sheets = 40
+pub const max_weights = 20
+
+// Up to four weights, this is how many groupings there are with two hooks on every arm.
+pub table sheets_allowed(weight_count: Size) -> Size {
+  0..=2 => 1
+  3     => 3
+  4     => 15
+  else  => max_sheets
+}
+
+// The same groups of weights hang below their arms.
+pub spec fn are_alike(a: Puzzle, b: Puzzle) -> Bool {
+  every group: List<Weight> {
+    has_group(a.mobile, a.answer, group) == has_group(b.mobile, b.answer, group)
+  }
+}
+
+// No student gets an easier kind of mobile than the rest.
+spec fn is_fair(sheet: Puzzle, style: Style) -> Bool {
+  match style {
+    :easy => not has_arm_with(sheet.mobile, 3)
+    :mixed => sheet.weights.size < 5 or has_arm_with(sheet.mobile, 3)
+  }
+}
+
+// Returns the first `size` sheets of the set that has this number.
+pub fn make(
+  weights: WeightSet,
+  style: Style,
+  hints: Size,
+  seed: Int,
+  size: Size,
+  effort: Effort = Effort {},
+) -> List<Puzzle> {
+  require hints < weights.size, size <= sheets_allowed(weights.size)
+
+  claim result.size == size
+  claim every sheet in result { sheet.weights == weights and is_fair(sheet, style) }
+  claim every later in 0..size {
+    every earlier in 0..later { not are_alike(result[earlier], result[later]) }
+  }
+
+  // No weight is revealed unasked, unless the solver gave up on the mobile.
+  claim every sheet in result {
+    sheet.clue_count() == hints
+      or (sheet.clue_count() > hints
+        and solver.judge_unaided(sheet.mobile, sheet.answer, effort.pans_to_weigh / weights.size)
+          is :undecided)
+  }
+
+  plain = without_hints(weights, style, seed, size, effort)
+  List.filled_by(size, at => with_hints(plain[at], hints, seed, at + 1))
+}
+
+fn without_hints(
+  weights: WeightSet,
+  style: Style,
+  seed: Int,
+  size: Size,
+  effort: Effort,
+) -> List<Puzzle> {
+  claim result.size == size
+  claim every sheet in result { sheet.weights == weights and is_fair(sheet, style) }
+  claim every sheet in result {
+    sheet.clue_count() == 0
+      or solver.judge_unaided(sheet.mobile, sheet.answer, effort.pans_to_weigh / weights.size)
+        is :undecided
+  }
+
+  claim every later in 0..size {
+    every earlier in 0..later { not are_alike(result[earlier], result[later]) }
+  }
+
+  var sheets = List<Puzzle>()
+  for done in 0..size {
+    invariant sheets.size == done
+    invariant every sheet in sheets { sheet.weights == weights and is_fair(sheet, style) }
+    invariant every sheet in sheets {
+      sheet.clue_count() == 0
+        or solver.judge_unaided(sheet.mobile, sheet.answer, effort.pans_to_weigh / weights.size)
+          is :undecided
+    }
+
+    invariant every later in 0..done {
+      every earlier in 0..later { not are_alike(sheets[earlier], sheets[later]) }
+    }
+
+    sheets.push(next_sheet(weights, style, seed, sheets, effort))
+  }
+
+  sheets
+}
+
+fn next_sheet(
+  weights: WeightSet,
+  style: Style,
+  seed: Int,
+  earlier: [Puzzle],
+  effort: Effort,
+) -> Puzzle {
+  claim result.weights == weights and is_fair(result, style)
+  claim result.clue_count() == 0
+    or solver.judge_unaided(result.mobile, result.answer, effort.pans_to_weigh / weights.size)
+      is :undecided
+  claim every sheet in earlier { not are_alike(sheet, result) }
+
+  brief = Brief {
+    style,
+    needs_three_hooks: style is :mixed and weights.size >= 5,
+    taken: earlier.map(sheet => grouping.of(sheet.mobile, sheet.answer)),
+
+    // A set needs most of the groupings that a few weights have. The builder would hardly ever
+    // draft the last of those if it kept choosing the best of several splits.
+    splits_to_try: if weights.size <= 5 { 1 } else { builder.usual_splits },
+  }
+
+  prove every at in 0..earlier.size {
+    grouping.describes(brief.taken[at], earlier[at].mobile, earlier[at].answer)
+  }
+
+  var rng = random.stream(seed, earlier.size + 1)
+  maker.make_to_brief(weights, brief, effort, edit rng)
+}
+
+fn with_hints(take sheet: Puzzle, hints: Size, seed: Int, place: Int) -> Puzzle {
+  claim result.weights == (old sheet).weights and result.mobile == (old sheet).mobile
+  claim result.answer == (old sheet).answer and result.spacing == (old sheet).spacing
+  claim result.clue_count() == max(hints, (old sheet).clue_count())
+
+  var rng = random.stream(seed, -place)  // The mobiles use the streams above 0.
+  sheet.give_hints(hints, edit rng)
+  sheet
+}
