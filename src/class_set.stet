@@ -81,9 +81,17 @@ fn without_hints(
     every earlier in 0..later { not are_alike(result[earlier], result[later]) }
   }
 
+  claim every at in 0..size {
+    result[at] == next_sheet(weights, style, seed, result[..at], effort)
+  }
+
   var sheets = List<Puzzle>()
   for done in 0..size {
     invariant sheets.size == done
+    invariant every at in 0..done {
+      sheets[at] == next_sheet(weights, style, seed, sheets[..at], effort)
+    }
+
     invariant every sheet in sheets { sheet.weights == weights and is_fair(sheet, style) }
     invariant every sheet in sheets {
       sheet.clue_count() == 0
@@ -140,4 +148,50 @@ fn with_hints(take sheet: Puzzle, hints: Size, seed: Int, place: Int) -> Puzzle 
   var rng = random.stream(seed, -place)  // The mobiles use the streams above 0.
   sheet.give_hints(hints, edit rng)
   sheet
+}
+
+// A number such as 12-7 gives one puzzle, whatever the size of the set. Other hints reveal other
+// weights of that same puzzle.
+pub proof fn a_sheet_is_the_same_in_every_set(
+  weights: WeightSet,
+  style: Style,
+  seed: Int,
+  hints: (Size, Size),
+  sizes: (Size, Size),
+  at: Size,
+  effort: Effort,
+) {
+  require at < sizes.0 <= sizes.1 <= sheets_allowed(weights.size)
+  require hints.0 < weights.size, hints.1 < weights.size
+
+  claim if make(weights, style, hints.0, seed, sizes.0, effort) returns a
+      and make(weights, style, hints.1, seed, sizes.1, effort) returns b {
+    a[at].mobile == b[at].mobile
+      and a[at].answer == b[at].answer
+      and a[at].spacing == b[at].spacing
+      and (hints.0 != hints.1 or a[at].clues == b[at].clues)
+  }
+
+  sets_begin_alike(weights, style, seed, sizes, at + 1, effort)
+}
+
+proof fn sets_begin_alike(
+  weights: WeightSet,
+  style: Style,
+  seed: Int,
+  sizes: (Size, Size),
+  count: Size,
+  effort: Effort,
+) {
+  require count <= sizes.0, count <= sizes.1
+  decreases count
+
+  claim if without_hints(weights, style, seed, sizes.0, effort) returns a
+      and without_hints(weights, style, seed, sizes.1, effort) returns b {
+    a[..count] == b[..count]
+  }
+
+  if count > 0 {
+    sets_begin_alike(weights, style, seed, sizes, count - 1, effort)
+  }
 }
