@@ -5,7 +5,7 @@ import system
 import ./builder { Style }
 import ./maker
 import ./puzzle { Puzzle, WeightSet }
-import ./sheet
+import ./sheet { Number }
 
 // Makes a hanging mobile puzzle for a set of different weights, and saves it and its key as SVG.
 data Options {
@@ -45,14 +45,15 @@ spec fn was_told_to_replace(path: Path) -> Bool {
   any cli.read<Options>(_, _, _, _, _) returned asked {
     asked.replace
       and asked.seed is some(seed)
-      and (path == puzzle_file(asked.folder(), seed) or path == key_file(asked.folder(), seed))
+      and (path == puzzle_file(asked.folder(), Number { seed })
+        or path == key_file(asked.folder(), Number { seed }))
   }
 }
 
 fn make_and_save(options: Options) {
   // The sheets are headed with the number and the style that their puzzle was made from.
-  claim before save_sheets(made, seed, style, _, _) {
-    maker.make(options.weights, style, options.hints, seed) returned made
+  claim before save_sheets(made, number, style, _, _) {
+    maker.make(options.weights, style, options.hints, number.seed) returned made
       and (style is :easy) == options.easy
   }
 
@@ -63,49 +64,57 @@ fn make_and_save(options: Options) {
   seed = options.seed else unused_seed(folder)
   style: Style = if options.easy { :easy } else { :mixed }
   made = maker.make(options.weights, style, options.hints, seed)
-  save_sheets(made, seed, style, folder, options.replace)
+  number = Number { seed }
+  save_sheets(made, number, style, folder, options.replace)
 
   arms = made.mobile.hook_counts().size.with_noun("arm", "arms")
   Console.print(
-    "No. {seed}: {made.weights.size} weights on {arms}, with {made.clue_count()} revealed"
+    "No. {number.label()}: {made.weights.size} weights on {arms}, with {made.clue_count()} revealed"
   )
-  Console.print("{puzzle_file(folder, seed)}\n{key_file(folder, seed)}")
+  Console.print("{puzzle_file(folder, number)}\n{key_file(folder, number)}")
 }
 
 // A random number that no sheet in the folder has. Counting up finds one however full it is.
 fn unused_seed(folder: Path) -> Int {
   var seed = Random.below(random_seeds)
-  while io.exists(puzzle_file(folder, seed)) or io.exists(key_file(folder, seed)) { seed += 1 }
+  while io.exists(puzzle_file(folder, Number { seed }))
+      or io.exists(key_file(folder, Number { seed })) {
+    seed += 1
+  }
+
   seed
 }
 
-fn puzzle_file(folder: Path, seed: Int) -> Path { "{folder}/{seed}-puzzle.svg" }
+fn puzzle_file(folder: Path, number: Number) -> Path { "{folder}/{number.label()}-puzzle.svg" }
 
-fn key_file(folder: Path, seed: Int) -> Path { "{folder}/{seed}-key.svg" }
+fn key_file(folder: Path, number: Number) -> Path { "{folder}/{number.label()}-key.svg" }
 
 // A page, and the file that it belongs in.
 data Sheet { file: Path, svg: Text }
 
-fn save_sheets(made: Puzzle, seed: Int, style: Style, folder: Path, replace: Bool) {
-  claim before io.save(path, contents, _) { belongs_in(path, contents, made, seed, style, folder) }
+fn save_sheets(made: Puzzle, number: Number, style: Style, folder: Path, replace: Bool) {
+  claim before io.save(path, contents, _) {
+    belongs_in(path, contents, made, number, style, folder)
+  }
+
   claim before io.save_new(path, contents, _) {
-    belongs_in(path, contents, made, seed, style, folder)
+    belongs_in(path, contents, made, number, style, folder)
   }
 
   // A new sheet never gets the wrong partner.
   claim before io.save_new(_, _, _) {
-    is_free_or_holds(puzzle_file(folder, seed), sheet.puzzle_page(made.question(), seed, style))
-      and is_free_or_holds(key_file(folder, seed), sheet.key_page(made, seed, style))
+    is_free_or_holds(puzzle_file(folder, number), sheet.puzzle_page(made.question(), number, style))
+      and is_free_or_holds(key_file(folder, number), sheet.key_page(made, number, style))
   }
 
   claim never uses files except [io.remove, io.save, save_missing]
 
   puzzle = Sheet {
-    file: puzzle_file(folder, seed),
-    svg: sheet.puzzle_page(made.question(), seed, style),
+    file: puzzle_file(folder, number),
+    svg: sheet.puzzle_page(made.question(), number, style),
   }
 
-  key = Sheet { file: key_file(folder, seed), svg: sheet.key_page(made, seed, style) }
+  key = Sheet { file: key_file(folder, number), svg: sheet.key_page(made, number, style) }
   if replace {
     // An earlier puzzle with this number goes first, so that it's never left beside the new key.
     io.remove(puzzle.file)
@@ -121,13 +130,13 @@ spec fn belongs_in(
   path: Path,
   contents: [u8],
   made: Puzzle,
-  seed: Int,
+  number: Number,
   style: Style,
   folder: Path,
 ) -> Bool {
-  (path == key_file(folder, seed) and contents == sheet.key_page(made, seed, style).bytes)
-    or (path == puzzle_file(folder, seed)
-      and contents == sheet.puzzle_page(made.question(), seed, style).bytes)
+  (path == key_file(folder, number) and contents == sheet.key_page(made, number, style).bytes)
+    or (path == puzzle_file(folder, number)
+      and contents == sheet.puzzle_page(made.question(), number, style).bytes)
 }
 
 spec fn is_free_or_holds(file: Path, page: Str) -> Bool {

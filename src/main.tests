@@ -15,8 +15,9 @@ test "the sheets are saved under the puzzle's number" with scenarios {
     }
 
     made = maker.make([1, 2, 3, 4], :easy, 1, 7)
-    expect read_file("puzzles/7-puzzle.svg") == sheet.puzzle_page(made.question(), 7, :easy)
-    expect read_file("puzzles/7-key.svg") == sheet.key_page(made, 7, :easy)
+    expect read_file("puzzles/7-puzzle.svg")
+      == sheet.puzzle_page(made.question(), Number { seed: 7 }, :easy)
+    expect read_file("puzzles/7-key.svg") == sheet.key_page(made, Number { seed: 7 }, :easy)
   })
 }
 
@@ -78,7 +79,10 @@ test "a number can be asked for again, but takes --replace to get other sheets" 
 test "an easy sheet that doesn't say so, as older ones don't, counts as different" with scenarios {
   with_tool(() => {
     made = maker.make([1, 2, 3, 4], :easy, 0, 7)
-    write_file("puzzles/7-puzzle.svg", sheet.puzzle_page(made.question(), 7, :mixed))
+    write_file(
+      "puzzles/7-puzzle.svg",
+      sheet.puzzle_page(made.question(), Number { seed: 7 }, :mixed),
+    )
     expect run_command("1 2 3 4 --seed 7 --easy")
       == refused("puzzles/7-puzzle.svg differs from what this run would save")
   })
@@ -230,8 +234,10 @@ test "a crash or a failing disk never leaves a puzzle beside the wrong key" with
   with_tool(() => {
     earlier = save_and_read("1 2 3 --seed 7")
     made = maker.make([4, 5], :mixed, 0, 7)
-    later =
-      (some(sheet.puzzle_page(made.question(), 7, :mixed)), some(sheet.key_page(made, 7, :mixed)))
+    later = (
+      some(sheet.puzzle_page(made.question(), Number { seed: 7 }, :mixed)),
+      some(sheet.key_page(made, Number { seed: 7 }, :mixed)),
+    )
     outcome = simulate(() => run_command("4 5 --seed 7 --replace"))
     saved = read_sheets()
     if outcome.exit_code == 0 {

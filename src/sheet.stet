@@ -14,8 +14,15 @@ const shade = "#f3f1ea"
 // A strip of a page, which is drawn with (0, 0) at its top left, and is centered on the page.
 data Block { svg: Html, width: Int, height: Int }
 
-pub fn puzzle_page(question: Question, seed: Int, style: Style) -> Text {
-  instructions = heading("Hang the Weights", seed, style, [
+// Such as 12, or 12-7 for the seventh sheet of a set.
+pub data Number { seed: Int, place: Int? = none }
+
+pub fn Number.label(self) -> Text {
+  if @place is some(place) { "{@seed}-{place}" } else { "{@seed}" }
+}
+
+pub fn puzzle_page(question: Question, number: Number, style: Style) -> Text {
+  instructions = heading("Hang the Weights", number, style, [
     "Put one weight in each pan, using each weight once, so that every arm balances at its pivot.",
     "A load's pull is its weight × its distance from the pivot, which is on its tag. An arm balances",
     "when the pulls on its left add up to the pulls on its right. A hanging arm weighs as much as",
@@ -23,14 +30,14 @@ pub fn puzzle_page(question: Question, seed: Int, style: Style) -> Text {
   ])
 
   page([
-    instructions,
+    if number.place is none { instructions } else { with_name_line(instructions) },
     tray(question.weights, question.clues),
     mobile_block(question, question.clues),
   ])
 }
 
-pub fn key_page(made: Puzzle, seed: Int, style: Style) -> Text {
-  explanation = heading("Hang the Weights: Key", seed, style, [
+pub fn key_page(made: Puzzle, number: Number, style: Style) -> Text {
+  explanation = heading("Hang the Weights: Key", number, style, [
     "This is the only placement that works. Each pull below is a weight × its distance from the pivot.",
     "A letter after a weight means that it's the total of that hanging arm.",
   ])
@@ -65,11 +72,11 @@ fn page(blocks: [Block]) -> Text {
 }
 
 // The number and the style, with the weights, are all that it takes to make the key again.
-fn heading(title: Str, seed: Int, style: Style, lines: [Str]) -> Block {
-  number = if style is :easy { "No. {seed} (easy)" } else { "No. {seed}" }
+fn heading(title: Str, number: Number, style: Style, lines: [Str]) -> Block {
+  caption = "No. {number.label()}" + if style is :easy { " (easy)" } else { "" }
   var svg: Html = """
     <text y="28" font-family="Georgia, serif" font-size="34" font-weight="bold">{title}</text>
-    <text x="{min_content_width}" y="28" text-anchor="end" fill="{faint}">{number}</text>
+    <text x="{min_content_width}" y="28" text-anchor="end" fill="{faint}">{caption}</text>
     <line x2="{min_content_width}" y1="44" y2="44" stroke="{ink}" stroke-width="2"/>
 
     """
@@ -81,6 +88,16 @@ fn heading(title: Str, seed: Int, style: Style, lines: [Str]) -> Block {
   }
 
   Block { svg, width: min_content_width, height: 56 + 23 * lines.size }
+}
+
+fn with_name_line(above: Block) -> Block {
+  y = above.height + 36
+  svg: Html = """
+    {above.svg}<text y="{y}" font-weight="bold">Name:</text>
+    <line x1="60" x2="420" y1="{y + 3}" y2="{y + 3}" stroke="{ink}"/>
+
+    """
+  Block { svg, width: above.width, height: y + 8 }
 }
 
 // The weights to hang. Those that are already in a pan are crossed off.
