@@ -62,6 +62,13 @@ pub fn make(
   List.filled_by(size, at => with_hints(plain[at], hints, seed, at + 1))
 }
 
+// Returns one sheet, counting from 1. It has to differ from those before it, so they're made too.
+pub fn make_one(weights: WeightSet, style: Style, hints: Size, seed: Int, place: Int) -> Puzzle {
+  require place >= 1
+
+  make(weights, style, hints, seed, Size(place))[place - 1]
+}
+
 fn without_hints(
   weights: WeightSet,
   style: Style,

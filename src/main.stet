@@ -3,6 +3,7 @@ import cli
 import io
 import system
 import ./builder { Style }
+import ./class_set { max_weights, sheets_allowed }
 import ./maker
 import ./puzzle { Puzzle, WeightSet }
 import ./sheet { Number }
@@ -13,15 +14,26 @@ data Options {
   seed: Size?,         // the puzzle's number, which is random if it's left out
   hints: Size = 0,     // reveal at least N weights
   easy: Bool,          // hang just two loads from each arm
+  place: Int?,         // make sheet N of the set whose number --seed gives, by itself
   out: cli.File?,      // the folder to save in, in place of "puzzles"
   replace: Bool,       // replace any sheets that have the number given by --seed
 }
   where hints < weights.size, "--hints has to leave a pan empty",
-    seed is not none or not replace, "--replace needs --seed, to say which puzzle to replace"
+    seed is not none or not replace, "--replace needs --seed, to say which puzzle to replace",
+    seed is not none or place is none, "--sheet needs --seed, to say which set it's from",
+    place is none or weights.size <= max_weights, "--sheet allows at most 20 weights",
+    place is not some(n) or 1 <= n <= sheets_allowed(weights.size),
+    "--sheet has to be from 1 to 40, but two weights allow just 1 sheet, three allow 3 and four allow 15"
 
-Options is cli.Cli { weights as "WEIGHT", out as "-o --out FOLDER" }
+Options is cli.Cli {
+  weights as "WEIGHT", place as "--sheet N", out as "-o --out FOLDER"
+}
 
 fn Options.folder(self) -> Path { @out?.path() else "puzzles" }
+
+fn Options.style(self) -> Style {
+  if @easy { :easy } else { :mixed }
+}
 
 // A random seed is short enough to read off a sheet and type in.
 const random_seeds = 1_000_000
@@ -45,16 +57,19 @@ spec fn was_told_to_replace(path: Path) -> Bool {
   any cli.read<Options>(_, _, _, _, _) returned asked {
     asked.replace
       and asked.seed is some(seed)
-      and (path == puzzle_file(asked.folder(), Number { seed })
-        or path == key_file(asked.folder(), Number { seed }))
+      and (path == puzzle_file(asked.folder(), Number { seed, place: asked.place })
+        or path == key_file(asked.folder(), Number { seed, place: asked.place }))
   }
 }
 
 fn make_and_save(options: Options) {
   // The sheets are headed with the number and the style that their puzzle was made from.
   claim before save_sheets(made, number, style, _, _) {
-    maker.make(options.weights, style, options.hints, number.seed) returned made
-      and (style is :easy) == options.easy
+    number.place == options.place and (style is :easy) == options.easy and match number.place {
+      none => maker.make(options.weights, style, options.hints, number.seed) returned made
+      some(place) =>
+        made == class_set.make(options.weights, style, options.hints, number.seed, place)[place - 1]
+    }
   }
 
   folder = options.folder()
@@ -62,9 +77,12 @@ fn make_and_save(options: Options) {
   _lock = io.lock("{folder}/")  // Another run may be saving sheets with the same number.
 
   seed = options.seed else unused_seed(folder)
-  style: Style = if options.easy { :easy } else { :mixed }
-  made = maker.make(options.weights, style, options.hints, seed)
-  number = Number { seed }
+  (number, style) = (Number { seed, place: options.place }, options.style())
+  made = match number.place {
+    none => maker.make(options.weights, style, options.hints, seed)
+    some(place) => class_set.make_one(options.weights, style, options.hints, seed, place)
+  }
+
   save_sheets(made, number, style, folder, options.replace)
 
   arms = made.mobile.hook_counts().size.with_noun("arm", "arms")

@@ -3,6 +3,7 @@ import sim
 import system { FakeDisk }
 import tasks
 import server/scenarios { CommandResult, read_file, run_command, write_file }
+import ./samples
 
 fn with_tool(scene: fn()) {
   scenarios.run(main, autostart: false, files: [("taken", "a file")], scene)
@@ -172,16 +173,53 @@ test "a key that a killed run left unsynced is made safe before its puzzle is sa
   expect not io.exists(puzzle.file) or io.read_text(key.file) == key.svg
 }
 
-table Mistake | arguments: Str    | message: Str {
-  no_weights  | ""                | "at least two weights"
-  one_weight  | "5"               | "at least two weights"
-  repeated    | "1 2 1"           | "must all be different"
-  zero        | "0 1"             | "from 1 to 1,000,000"
-  negative    | "1 -2"            | "from 1 to 1,000,000"
-  fraction    | "1 2.5"           | "has to be an integer"
-  too_heavy   | "1 1000000"       | "add up to at most 1,000,000"
-  all_hints   | "1 2 3 --hints 3" | "leave a pan empty"
-  no_number   | "1 2 3 --replace" | "--seed"
+test "one sheet of a set is saved under its own number, beside others with that seed"
+    with scenarios {
+  with_tool(() => {
+    write_file("puzzles/12-puzzle.svg", "a single puzzle")
+    write_file("puzzles/12-30-key.svg", "another sheet's key")
+    expect run_command("1 2 3 4 5 6 --sheet 31 --seed 12 --easy --hints 2") == CommandResult {
+      stdout: "No. 12-31: 6 weights on 5 arms, with 2 revealed\npuzzles/12-31-puzzle.svg\npuzzles/12-31-key.svg\n",
+    }
+
+    made = class_set.make([1, 2, 3, 4, 5, 6], :easy, 2, 12, 31)[30]
+    number = Number { seed: 12, place: 31 }
+    expect read_file("puzzles/12-31-puzzle.svg")
+      == sheet.puzzle_page(made.question(), number, :easy)
+    expect read_file("puzzles/12-31-key.svg") == sheet.key_page(made, number, :easy)
+  })
+}
+
+test "a sheet takes --replace to get other hints, and that replaces only its own pair"
+    with scenarios {
+  with_tool(() => {
+    single = save_and_read("1 2 --seed 7")
+    expect run_command("1 2 --seed 7 --sheet 1").exit_code == 0
+    expect run_command("1 2 --seed 7 --sheet 1 --hints 1")
+      == refused("puzzles/7-1-puzzle.svg differs from what this run would save")
+    expect run_command("1 2 --seed 7 --sheet 1 --hints 1 --replace").exit_code == 0
+    expect run_command("1 2 --seed 7 --sheet 1 --hints 1").exit_code == 0
+    expect read_sheets() == single
+  })
+}
+
+table Mistake    | arguments: Str                  | message: Str {
+  no_weights     | ""                              | "at least two weights"
+  one_weight     | "5"                             | "at least two weights"
+  repeated       | "1 2 1"                         | "must all be different"
+  zero           | "0 1"                           | "from 1 to 1,000,000"
+  negative       | "1 -2"                          | "from 1 to 1,000,000"
+  fraction       | "1 2.5"                         | "has to be an integer"
+  too_heavy      | "1 1000000"                     | "add up to at most 1,000,000"
+  all_hints      | "1 2 3 --hints 3"               | "leave a pan empty"
+  no_number      | "1 2 3 --replace"               | "--seed"
+  no_set_number  | "1 2 3 4 5 6 --sheet 7"         | "--seed"
+  sheet_zero     | "1 2 3 4 5 --seed 1 --sheet 0"  | "from 1 to 40"
+  sheet_negative | "1 2 3 4 5 --seed 1 --sheet -1" | "from 1 to 40"
+  sheet_41       | "1 2 3 4 5 --seed 1 --sheet 41" | "from 1 to 40"
+  sheet_of_two   | "1 2 --seed 1 --sheet 2"        | "two weights allow just 1"
+  sheet_of_three | "1 2 3 --seed 1 --sheet 4"      | "three allow 3"
+  sheet_of_four  | "1 2 3 4 --seed 1 --sheet 16"   | "four allow 15"
 }
 
 test "a mistake in the command line is explained" with scenarios {
@@ -190,6 +228,17 @@ test "a mistake in the command line is explained" with scenarios {
     outcome = run_command(mistake.arguments)
     expect outcome.exit_code == 2 and outcome.stdout == ""
     expect outcome.stderr.contains(mistake.message)
+  })
+}
+
+test "a set or a sheet can have 20 weights, but not 21" with scenarios {
+  option = "--sheet 1"
+  twenty = samples.one_to(20).map(weight => "{weight}").join(" ")
+  with_tool(() => {
+    outcome = run_command("{twenty} 21 {option} --seed 1")
+    expect outcome.exit_code == 2 and outcome.stdout == ""
+    expect outcome.stderr.contains("at most 20 weights")
+    expect run_command("{twenty} {option} --seed 1").exit_code == 0
   })
 }
 
@@ -224,7 +273,15 @@ AlwaysZero is Random {
 
 test "runs that draw the same number at once all keep their sheets"
     with Random = AlwaysZero {}, Fs, Disk, FileInfo, FileControl = FakeDisk.new() {
-  options = Options { weights: [1, 2], seed: none, easy: false, out: none, replace: false }
+  options = Options {
+    weights: [1, 2],
+    seed: none,
+    place: none,
+    easy: false,
+    out: none,
+    replace: false,
+  }
+
   _ = tasks.map([1, 2, 3], _ => make_and_save(options))
   expect io.list_names("puzzles")
     == ["0-key.svg", "0-puzzle.svg", "1-key.svg", "1-puzzle.svg", "2-key.svg", "2-puzzle.svg"]
