@@ -127,6 +127,13 @@ fn add_parts(
   }
 }
 
+// The numbers of the pans as they hang from left to right, with the higher first in a tie. An arm
+// can pass under its neighbor, so this isn't always their order along the arms.
+pub fn pans_from_left(mobile: Mobile) -> List<Size> {
+  in_order = parts(mobile).sorted_by(part => (part.x, part.row))
+  in_order.filter_map(part => if part.shape is :pan(pan) { some(pan) } else { none })
+}
+
 fn Span.joined(self, other: Span) -> Span {
   Span { left: min(@left, other.left), right: max(@right, other.right) }
 }

@@ -46,3 +46,14 @@ test "outer loads stay apart below a short middle one" {
   arm = outline(lower_arm()).lowered(2)
   expect min_gaps([arm, outline(:pan(2)), arm], 1) == [1, 5]
 }
+
+test "pans are read by where they hang, even if one passes under another" {
+  expect pans_from_left(beside_a_pan(1, 3)) == [0, 1, 2]
+  expect pans_from_left(beside_a_pan(2, 1)) == [0, 2, 1]
+}
+
+test "of two pans in line, the higher is read first" {
+  expect pans_from_left(beside_a_pan(2, 2)) == [0, 2, 1]
+  mirrored: Mobile = :arm([pan_at(-1, 2), Hook { position: 1, drop: 2, load: lower_arm() }])
+  expect pans_from_left(mirrored) == [2, 0, 1]
+}

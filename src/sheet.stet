@@ -1,6 +1,7 @@
 // The pages that get printed.
 import markup
 import ./builder { Style }
+import ./layout
 import ./mobile { Weight }
 import ./picture { ink, paper }
 import ./puzzle { Puzzle, Question }
@@ -47,6 +48,16 @@ pub fn key_page(made: Puzzle, number: Number, style: Style) -> Text {
     mobile_block(made.question(), made.answer.map(weight => some(weight))),
     arithmetic(working.for_each_arm(made.mobile, made.answer)),
   ])
+}
+
+// One page to mark a whole set from.
+pub fn marking_page(sheets: [Puzzle], seed: Int, style: Style) -> Text {
+  explanation = heading("Hang the Weights: Key", Number { seed }, style, [
+    "Each row gives one sheet's weights as their pans hang from left to right.",
+    "If two pans are in line, the higher one comes first. The full keys follow this page.",
+  ])
+
+  page([explanation, answer_table(sheets, seed)])
 }
 
 fn page(blocks: [Block]) -> Text {
@@ -163,4 +174,34 @@ fn arithmetic(arms: [Working]) -> Block {
 fn column_width(cells: [Text]) -> Int {
   longest = cells.map(cell => cell.char_count()).max() else panic("a mobile has an arm")
   max(200, 9 * longest + 16)
+}
+
+// A table with a row for each sheet, and a column for each pan.
+fn answer_table(sheets: [Puzzle], seed: Int) -> Block {
+  row_height = 24
+  labels = List.filled_by(sheets.size, at => Number { seed, place: at + 1 }.label())
+  answers =
+    sheets.map(sheet => layout.pans_from_left(sheet.mobile).map(pan => "{sheet.answer[pan]}"))
+  label_width = 36 + 10 * labels[labels.size - 1].size
+  step = 20 + 9 * (answers[0].map(weight => weight.size).max() else panic("a mobile has pans"))
+  width = label_width + answers[0].size * step + 12
+  var svg: Html = ""
+  for at, answer in answers {
+    var cells = List<Html>()
+    for column, weight in answer {
+      cells.push("""
+        <text class="answer" x="{label_width + (column + 1) * step}" y="18" text-anchor="end">{weight}</text>
+
+        """)
+    }
+
+    fill = if at % 2 == 0 { shade } else { paper }
+    svg.add("""
+      <g class="answers" transform="translate(0 {at * row_height})"><rect width="{width}" height="{row_height}" rx="6" fill="{fill}"/><text class="number" x="12" y="18" font-weight="bold">{labels[at]}</text>
+      {cells}</g>
+
+      """)
+  }
+
+  Block { svg, width, height: sheets.size * row_height }
 }
