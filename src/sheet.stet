@@ -22,7 +22,20 @@ pub fn Number.label(self) -> Text {
   if @place is some(place) { "{@seed}-{place}" } else { "{@seed}" }
 }
 
+pub fn Number.caption(self, style: Style) -> Text {
+  if style is :easy { "No. {@label()} (easy)" } else { "No. {@label()}" }
+}
+
+// A page as a file of its own.
 pub fn puzzle_page(question: Question, number: Number, style: Style) -> Text {
+  puzzle_svg(question, number, style).xml()
+}
+
+pub fn key_page(made: Puzzle, number: Number, style: Style) -> Text {
+  key_svg(made, number, style).xml()
+}
+
+pub fn puzzle_svg(question: Question, number: Number, style: Style) -> Html {
   instructions = heading("Hang the Weights", number, style, [
     "Put one weight in each pan, using each weight once, so that every arm balances at its pivot.",
     "A load's pull is its weight × its distance from the pivot, which is on its tag. An arm balances",
@@ -37,7 +50,7 @@ pub fn puzzle_page(question: Question, number: Number, style: Style) -> Text {
   ])
 }
 
-pub fn key_page(made: Puzzle, number: Number, style: Style) -> Text {
+pub fn key_svg(made: Puzzle, number: Number, style: Style) -> Html {
   explanation = heading("Hang the Weights: Key", number, style, [
     "This is the only placement that works. Each pull below is a weight × its distance from the pivot.",
     "A letter after a weight means that it's the total of that hanging arm.",
@@ -51,7 +64,7 @@ pub fn key_page(made: Puzzle, number: Number, style: Style) -> Text {
 }
 
 // One page to mark a whole set from.
-pub fn marking_page(sheets: [Puzzle], seed: Int, style: Style) -> Text {
+pub fn marking_svg(sheets: [Puzzle], seed: Int, style: Style) -> Html {
   explanation = heading("Hang the Weights: Key", Number { seed }, style, [
     "Each row gives one sheet's weights as their pans hang from left to right.",
     "If two pans are in line, the higher one comes first. The full keys follow this page.",
@@ -60,7 +73,7 @@ pub fn marking_page(sheets: [Puzzle], seed: Int, style: Style) -> Text {
   page([explanation, answer_table(sheets, seed)])
 }
 
-fn page(blocks: [Block]) -> Text {
+fn page(blocks: [Block]) -> Html {
   width = 2 * margin + (blocks.map(block => block.width).max() else panic("an empty page"))
   var placed = List<Html>(), y = margin
   for block in blocks {
@@ -73,21 +86,19 @@ fn page(blocks: [Block]) -> Text {
   }
 
   height = y + margin / 2
-  document: Html = """
+  """
     <svg xmlns="http://www.w3.org/2000/svg" viewBox="0 0 {width} {height}" font-family="Helvetica, Arial, sans-serif" font-size="16" fill="{ink}">
     <rect width="{width}" height="{height}" fill="{paper}"/>
     {placed}</svg>
 
     """
-  document.xml()
 }
 
 // The number and the style, with the weights, are all that it takes to make the key again.
 fn heading(title: Str, number: Number, style: Style, lines: [Str]) -> Block {
-  caption = "No. {number.label()}" + if style is :easy { " (easy)" } else { "" }
   var svg: Html = """
     <text y="28" font-family="Georgia, serif" font-size="34" font-weight="bold">{title}</text>
-    <text x="{min_content_width}" y="28" text-anchor="end" fill="{faint}">{caption}</text>
+    <text x="{min_content_width}" y="28" text-anchor="end" fill="{faint}">{number.caption(style)}</text>
     <line x2="{min_content_width}" y1="44" y2="44" stroke="{ink}" stroke-width="2"/>
 
     """

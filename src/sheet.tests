@@ -55,7 +55,7 @@ test "a sheet of a set has its place in its number, and its puzzle has a line fo
 test "the page to mark from has each sheet's number, and its weights from left to right" {
   (style, caption) = each((Style.mixed, ">No. 12<"), (Style.easy, ">No. 12 (easy)<"))
   sheets = class_set.make([1, 2, 30, 4, 5], style, 1, 12, 3)
-  svg = marking_page(sheets, 12, style)
+  svg = marking_svg(sheets, 12, style).xml()
   expect svg.count(caption) == 1 and labels(svg, "number") == ["12-1", "12-2", "12-3"]
   expect labels(svg, "answer") == sheets.flat_map(sheet => {
     layout.pans_from_left(sheet.mobile).map(pan => "{sheet.answer[pan]}")
