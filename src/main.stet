@@ -107,54 +107,54 @@ fn puzzle_file(folder: Path, number: Number) -> Path { "{folder}/{number.label()
 
 fn key_file(folder: Path, number: Number) -> Path { "{folder}/{number.label()}-key.svg" }
 
-// A page, and the file that it belongs in.
-data Sheet { file: Path, svg: Text }
+// What gets printed, and the file that it belongs in.
+data Printout { file: Path, text: Text }
 
 fn save_sheets(made: Puzzle, number: Number, style: Style, folder: Path, replace: Bool) {
-  claim before io.save(path, contents, _) {
-    belongs_in(path, contents, made, number, style, folder)
+  // Each file gets its own sheet, and the puzzle's is drawn from the question alone.
+  claim before save_pair(puzzle, key, _) {
+    puzzle.file == puzzle_file(folder, number)
+      and puzzle.text == sheet.puzzle_page(made.question(), number, style)
+      and key.file == key_file(folder, number)
+      and key.text == sheet.key_page(made, number, style)
   }
 
-  claim before io.save_new(path, contents, _) {
-    belongs_in(path, contents, made, number, style, folder)
-  }
+  claim never uses files except [save_pair]
 
-  // A new sheet never gets the wrong partner.
+  save_pair(
+    Printout {
+      file: puzzle_file(folder, number),
+      text: sheet.puzzle_page(made.question(), number, style),
+    },
+    Printout { file: key_file(folder, number), text: sheet.key_page(made, number, style) },
+    replace,
+  )
+}
+
+fn save_pair(puzzle: Printout, key: Printout, replace: Bool) {
+  claim before io.save(path, contents, _) { belongs_in(path, contents, puzzle, key) }
+  claim before io.save_new(path, contents, _) { belongs_in(path, contents, puzzle, key) }
+
+  // A new file never gets the wrong partner.
   claim before io.save_new(_, _, _) {
-    is_free_or_holds(puzzle_file(folder, number), sheet.puzzle_page(made.question(), number, style))
-      and is_free_or_holds(key_file(folder, number), sheet.key_page(made, number, style))
+    is_free_or_holds(puzzle.file, puzzle.text) and is_free_or_holds(key.file, key.text)
   }
 
   claim never uses files except [io.remove, io.save, save_missing]
 
-  puzzle = Sheet {
-    file: puzzle_file(folder, number),
-    svg: sheet.puzzle_page(made.question(), number, style),
-  }
-
-  key = Sheet { file: key_file(folder, number), svg: sheet.key_page(made, number, style) }
   if replace {
     // An earlier puzzle with this number goes first, so that it's never left beside the new key.
     io.remove(puzzle.file)
-    io.save(key.file, key.svg)
-    io.save(puzzle.file, puzzle.svg)
+    io.save(key.file, key.text)
+    io.save(puzzle.file, puzzle.text)
   } else {
     save_missing(puzzle, key)
   }
 }
 
-// Each file gets its own sheet, and the puzzle's is drawn from the question alone.
-spec fn belongs_in(
-  path: Path,
-  contents: [u8],
-  made: Puzzle,
-  number: Number,
-  style: Style,
-  folder: Path,
-) -> Bool {
-  (path == key_file(folder, number) and contents == sheet.key_page(made, number, style).bytes)
-    or (path == puzzle_file(folder, number)
-      and contents == sheet.puzzle_page(made.question(), number, style).bytes)
+spec fn belongs_in(path: Path, contents: [u8], puzzle: Printout, key: Printout) -> Bool {
+  (path == key.file and contents == key.text.bytes)
+    or (path == puzzle.file and contents == puzzle.text.bytes)
 }
 
 spec fn is_free_or_holds(file: Path, page: Str) -> Bool {
@@ -162,8 +162,8 @@ spec fn is_free_or_holds(file: Path, page: Str) -> Bool {
     or any io.read(path, _) returned saved { path == file and saved == page.bytes }
 }
 
-// Saves whichever of the two sheets is missing, unless something else has either name.
-fn save_missing(puzzle: Sheet, key: Sheet) {
+// Saves whichever of the two files is missing, unless something else has either name.
+fn save_missing(puzzle: Printout, key: Printout) {
   claim never uses files except [io.exists, io.read, io.sync_parent, io.save_new]
 
   (at_puzzle, at_key) = (look_for(puzzle), look_for(key))
@@ -174,8 +174,8 @@ fn save_missing(puzzle: Sheet, key: Sheet) {
   // A run that was killed may not have synced the folder, and a power cut could then bring back an
   // earlier sheet beside the new one.
   io.sync_parent(key.file)
-  if at_key is :nothing { io.save_new(key.file, key.svg) }
-  if at_puzzle is :nothing { io.save_new(puzzle.file, puzzle.svg) }
+  if at_key is :nothing { io.save_new(key.file, key.text) }
+  if at_puzzle is :nothing { io.save_new(puzzle.file, puzzle.text) }
 }
 
 // What a sheet's file holds. An obstacle has a message, which names the file.
@@ -185,11 +185,11 @@ fn Found.message(self) -> Text? {
   if self is :obstacle(message) { message } else { none }
 }
 
-fn look_for(wanted: Sheet) -> Found {
+fn look_for(wanted: Printout) -> Found {
   {
     // A broken link exists, though reading it finds nothing.
     if not io.exists(wanted.file) { return :nothing }
-    if io.read(wanted.file, max_bytes: wanted.svg.size) == wanted.svg.bytes { return :same_sheet }
+    if io.read(wanted.file, max_bytes: wanted.text.size) == wanted.text.bytes { return :same_sheet }
   } catch e {
     if e.reason is not :too_large { return :obstacle("can't read {e.unquoted()}") }
   }

@@ -126,8 +126,11 @@ fn Before.contents(self, page: Str) -> List<u8>? {
   }
 }
 
-fn sample_sheets() -> (Sheet, Sheet) {
-  (Sheet { file: "puzzles/a", svg: "a puzzle" }, Sheet { file: "puzzles/b", svg: "its key" })
+fn sample_sheets() -> (Printout, Printout) {
+  (
+    Printout { file: "puzzles/a", text: "a puzzle" },
+    Printout { file: "puzzles/b", text: "its key" },
+  )
 }
 
 test "whatever the two files hold, either both sheets end up saved or nothing is touched"
@@ -136,7 +139,7 @@ test "whatever the two files hold, either both sheets end up saved or nothing is
   cases = [(puzzle, each(Before.all)), (key, each(Before.all))]
   io.make_folders("puzzles")
   for (wanted, before) in cases {
-    if before.contents(wanted.svg) is some(contents) { io.save(wanted.file, contents) }
+    if before.contents(wanted.text) is some(contents) { io.save(wanted.file, contents) }
     if before is :unreadable { Fs.denied.push("{wanted.file}") }
   }
 
@@ -150,7 +153,7 @@ test "whatever the two files hold, either both sheets end up saved or nothing is
 
   if obstacles.is_empty() {
     save_missing(puzzle, key)
-    expect io.read_text(puzzle.file) == puzzle.svg and io.read_text(key.file) == key.svg
+    expect io.read_text(puzzle.file) == puzzle.text and io.read_text(key.file) == key.text
   } else {
     expect save_missing(puzzle, key) fails Refusal { obstacles }
     expect Fs.files == files and Fs.changes_tried == changes
@@ -164,13 +167,13 @@ test "a key that a killed run left unsynced is made safe before its puzzle is sa
   io.save(key.file, "an earlier key")
 
   // This is how far a run with --replace had got.
-  io.save("puzzles/new", key.svg)
+  io.save("puzzles/new", key.text)
   io.rename("puzzles/new", key.file, durable: false)
 
   Disk.power_loss_after = each(0..10)
   save_missing(puzzle, key) catch _ {}
   Disk.restart(each(0..10))
-  expect not io.exists(puzzle.file) or io.read_text(key.file) == key.svg
+  expect not io.exists(puzzle.file) or io.read_text(key.file) == key.text
 }
 
 test "one sheet of a set is saved under its own number, beside others with that seed"
