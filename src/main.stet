@@ -2,31 +2,38 @@
 import cli
 import io
 import system
+import ./booklet
 import ./builder { Style }
-import ./class_set { max_weights, sheets_allowed }
+import ./class_set { max_sheets, max_weights, sheets_allowed }
 import ./maker
-import ./puzzle { Puzzle, WeightSet }
+import ./puzzle { Puzzle, Question, WeightSet }
 import ./sheet { Number }
 
 // Makes a hanging mobile puzzle for a set of different weights, and saves it and its key as SVG.
 data Options {
   weights: WeightSet,  // two or more different whole numbers
-  seed: Size?,         // the puzzle's number, which is random if it's left out
+  seed: Size?,         // the puzzle's or the set's number, which is random if it's left out
   hints: Size = 0,     // reveal at least N weights
   easy: Bool,          // hang just two loads from each arm
+  set_size: Int?,      // make a set of N different puzzles, and save them and their keys as HTML
   place: Int?,         // make sheet N of the set whose number --seed gives, by itself
   out: cli.File?,      // the folder to save in, in place of "puzzles"
-  replace: Bool,       // replace any sheets that have the number given by --seed
+  replace: Bool,       // replace this run's two files, whose number --seed gives
 }
   where hints < weights.size, "--hints has to leave a pan empty",
     seed is not none or not replace, "--replace needs --seed, to say which puzzle to replace",
+    set_size is none or place is none,
+    "give --set for a whole set or --sheet for one sheet, but not both",
     seed is not none or place is none, "--sheet needs --seed, to say which set it's from",
-    place is none or weights.size <= max_weights, "--sheet allows at most 20 weights",
+    (set_size is none and place is none) or weights.size <= max_weights,
+    "--set and --sheet allow at most 20 weights",
+    set_size is not some(n) or 2 <= n <= sheets_allowed(weights.size),
+    "--set has to be from 2 to 40, but two weights allow just 1 sheet, three allow 3 and four allow 15",
     place is not some(n) or 1 <= n <= sheets_allowed(weights.size),
     "--sheet has to be from 1 to 40, but two weights allow just 1 sheet, three allow 3 and four allow 15"
 
 Options is cli.Cli {
-  weights as "WEIGHT", place as "--sheet N", out as "-o --out FOLDER"
+  weights as "WEIGHT", set_size as "--set N", place as "--sheet N", out as "-o --out FOLDER"
 }
 
 fn Options.folder(self) -> Path { @out?.path() else "puzzles" }
@@ -45,7 +52,7 @@ fn main() -> u8 {
 
   // Any other save is under a name that was found to be free, and fails if it's been taken since.
   claim before io.save_new(path, _, _) { io.exists(path) returned false }
-  claim never uses files except [io.make_folders, io.lock, io.exists, save_sheets]
+  claim never uses files except [io.make_folders, io.lock, io.exists, save_sheets, save_set]
 
   options = cli.read<Options>("hang-the-weights") catch e { return cli.report(e) }
   make_and_save(options) catch e { return io.report(1, "hang-the-weights: {e}") }
@@ -57,12 +64,31 @@ spec fn was_told_to_replace(path: Path) -> Bool {
   any cli.read<Options>(_, _, _, _, _) returned asked {
     asked.replace
       and asked.seed is some(seed)
-      and (path == puzzle_file(asked.folder(), Number { seed, place: asked.place })
-        or path == key_file(asked.folder(), Number { seed, place: asked.place }))
+      and if asked.set_size is none {
+        path == puzzle_file(asked.folder(), Number { seed, place: asked.place })
+          or path == key_file(asked.folder(), Number { seed, place: asked.place })
+      } else {
+        path == set_puzzles_file(asked.folder(), seed)
+          or path == set_keys_file(asked.folder(), seed)
+      }
   }
 }
 
 fn make_and_save(options: Options) {
+  folder = options.folder()
+  io.make_folders(folder)
+  _lock = io.lock("{folder}/")  // Another run may be saving sheets with the same number.
+
+  if options.set_size is some(size) {
+    seed = options.seed else unused_seed(each => has_set_or_sheet(folder, each))
+    make_and_save_set(options, size, seed, folder)
+  } else {
+    seed = options.seed else unused_seed(each => has_puzzle_or_key(folder, Number { seed: each }))
+    make_and_save_one(options, seed, folder)
+  }
+}
+
+fn make_and_save_one(options: Options, seed: Int, folder: Path) {
   // The sheets are headed with the number and the style that their puzzle was made from.
   claim before save_sheets(made, number, style, _, _) {
     number.place == options.place and (style is :easy) == options.easy and match number.place {
@@ -72,11 +98,6 @@ fn make_and_save(options: Options) {
     }
   }
 
-  folder = options.folder()
-  io.make_folders(folder)
-  _lock = io.lock("{folder}/")  // Another run may be saving sheets with the same number.
-
-  seed = options.seed else unused_seed(folder)
   (number, style) = (Number { seed, place: options.place }, options.style())
   made = match number.place {
     none => maker.make(options.weights, style, options.hints, seed)
@@ -92,20 +113,45 @@ fn make_and_save(options: Options) {
   Console.print("{puzzle_file(folder, number)}\n{key_file(folder, number)}")
 }
 
-// A random number that no sheet in the folder has. Counting up finds one however full it is.
-fn unused_seed(folder: Path) -> Int {
-  var seed = Random.below(random_seeds)
-  while io.exists(puzzle_file(folder, Number { seed }))
-      or io.exists(key_file(folder, Number { seed })) {
-    seed += 1
+fn make_and_save_set(options: Options, size: Int, seed: Int, folder: Path) {
+  claim before save_set(sheets, number, style, _, _) {
+    sheets == class_set.make(options.weights, style, options.hints, number, size)
+      and (style is :easy) == options.easy
   }
 
+  sheets = class_set.make(options.weights, options.style(), options.hints, seed, size)
+  save_set(sheets, seed, options.style(), folder, options.replace)
+
+  Console.print("No. {seed}: a set of {size} puzzles with {options.weights.size} weights")
+  Console.print("{set_puzzles_file(folder, seed)}\n{set_keys_file(folder, seed)}")
+}
+
+// A random number that isn't taken. Counting up finds one however full the folder is.
+fn unused_seed<E>(is_taken: fn(Int) -> Bool fails E) -> Int {
+  var seed = Random.below(random_seeds)
+  while is_taken(seed) { seed += 1 }
   seed
+}
+
+fn has_puzzle_or_key(folder: Path, number: Number) -> Bool {
+  io.exists(puzzle_file(folder, number)) or io.exists(key_file(folder, number))
+}
+
+fn has_set_or_sheet(folder: Path, seed: Int) -> Bool {
+  for place in 1..=max_sheets {
+    if has_puzzle_or_key(folder, Number { seed, place }) { return true }
+  }
+
+  io.exists(set_puzzles_file(folder, seed)) or io.exists(set_keys_file(folder, seed))
 }
 
 fn puzzle_file(folder: Path, number: Number) -> Path { "{folder}/{number.label()}-puzzle.svg" }
 
 fn key_file(folder: Path, number: Number) -> Path { "{folder}/{number.label()}-key.svg" }
+
+fn set_puzzles_file(folder: Path, seed: Int) -> Path { "{folder}/{seed}-set-puzzles.html" }
+
+fn set_keys_file(folder: Path, seed: Int) -> Path { "{folder}/{seed}-set-keys.html" }
 
 // What gets printed, and the file that it belongs in.
 data Printout { file: Path, text: Text }
@@ -130,6 +176,29 @@ fn save_sheets(made: Puzzle, number: Number, style: Style, folder: Path, replace
     replace,
   )
 }
+
+fn save_set(sheets: [Puzzle], seed: Int, style: Style, folder: Path, replace: Bool) {
+  // The puzzles' file is drawn from the questions alone.
+  claim before save_pair(puzzles, keys, _) {
+    puzzles.file == set_puzzles_file(folder, seed)
+      and puzzles.text == booklet.puzzles(questions(sheets), seed, style)
+      and keys.file == set_keys_file(folder, seed)
+      and keys.text == booklet.keys(sheets, seed, style)
+  }
+
+  claim never uses files except [save_pair]
+
+  save_pair(
+    Printout {
+      file: set_puzzles_file(folder, seed),
+      text: booklet.puzzles(questions(sheets), seed, style),
+    },
+    Printout { file: set_keys_file(folder, seed), text: booklet.keys(sheets, seed, style) },
+    replace,
+  )
+}
+
+fn questions(sheets: [Puzzle]) -> List<Question> { sheets.map(made => made.question()) }
 
 fn save_pair(puzzle: Printout, key: Printout, replace: Bool) {
   claim before io.save(path, contents, _) { belongs_in(path, contents, puzzle, key) }

@@ -206,23 +206,101 @@ test "a sheet takes --replace to get other hints, and that replaces only its own
   })
 }
 
-table Mistake    | arguments: Str                  | message: Str {
-  no_weights     | ""                              | "at least two weights"
-  one_weight     | "5"                             | "at least two weights"
-  repeated       | "1 2 1"                         | "must all be different"
-  zero           | "0 1"                           | "from 1 to 1,000,000"
-  negative       | "1 -2"                          | "from 1 to 1,000,000"
-  fraction       | "1 2.5"                         | "has to be an integer"
-  too_heavy      | "1 1000000"                     | "add up to at most 1,000,000"
-  all_hints      | "1 2 3 --hints 3"               | "leave a pan empty"
-  no_number      | "1 2 3 --replace"               | "--seed"
-  no_set_number  | "1 2 3 4 5 6 --sheet 7"         | "--seed"
-  sheet_zero     | "1 2 3 4 5 --seed 1 --sheet 0"  | "from 1 to 40"
-  sheet_negative | "1 2 3 4 5 --seed 1 --sheet -1" | "from 1 to 40"
-  sheet_41       | "1 2 3 4 5 --seed 1 --sheet 41" | "from 1 to 40"
-  sheet_of_two   | "1 2 --seed 1 --sheet 2"        | "two weights allow just 1"
-  sheet_of_three | "1 2 3 --seed 1 --sheet 4"      | "three allow 3"
-  sheet_of_four  | "1 2 3 4 --seed 1 --sheet 16"   | "four allow 15"
+test "a set is saved as two files, and a larger set differs from it" with scenarios {
+  saved = CommandResult {
+    stdout: "No. 12: a set of 30 puzzles with 6 weights\npuzzles/12-set-puzzles.html\npuzzles/12-set-keys.html\n",
+  }
+
+  differs = "differs from what this run would save"
+  with_tool(() => {
+    expect run_command("1 2 3 4 5 6 --set 30 --seed 12") == saved
+    expect run_command("1 2 3 4 5 6 --set 31 --seed 12")
+      == refused("puzzles/12-set-puzzles.html {differs}; puzzles/12-set-keys.html {differs}")
+    expect run_command("1 2 3 4 5 6 --sheet 31 --seed 12 --easy --hints 2").exit_code == 0
+
+    sheets = class_set.make([1, 2, 3, 4, 5, 6], :mixed, 0, 12, 30)
+    expect read_file("puzzles/12-set-puzzles.html")
+      == booklet.puzzles(questions(sheets), 12, :mixed)
+    expect read_file("puzzles/12-set-keys.html") == booklet.keys(sheets, 12, :mixed)
+  })
+}
+
+test "five weights give the largest set, in any folder" with scenarios {
+  with_tool(() => {
+    expect run_command("12 17 23 31 45 --set 40 --seed 5 --out week2") == CommandResult {
+      stdout: "No. 5: a set of 40 puzzles with 5 weights\nweek2/5-set-puzzles.html\nweek2/5-set-keys.html\n",
+    }
+  })
+}
+
+test "a set takes --replace to save over its keys, and leaves other files alone" with scenarios {
+  command = "1 2 3 4 --set 15 --easy --hints 1 --seed 9"
+  others: List<Text> = ["9-puzzle.svg", "9-key.svg", "9-1-puzzle.svg", "9-1-key.svg"]
+  with_tool(() => {
+    for name in others { write_file("puzzles/{name}", name) }
+    write_file("puzzles/9-set-keys.html", "last year's keys\n")
+    expect run_command(command)
+      == refused("puzzles/9-set-keys.html differs from what this run would save")
+    expect read_file("puzzles/9-set-puzzles.html") is none
+    expect run_command("{command} --replace") == CommandResult {
+      stdout: "No. 9: a set of 15 puzzles with 4 weights\npuzzles/9-set-puzzles.html\npuzzles/9-set-keys.html\n",
+    }
+
+    sheets = class_set.make([1, 2, 3, 4], :easy, 1, 9, 15)
+    expect read_file("puzzles/9-set-puzzles.html") == booklet.puzzles(questions(sheets), 9, :easy)
+    expect read_file("puzzles/9-set-keys.html") == booklet.keys(sheets, 9, :easy)
+    for name in others { expect read_file("puzzles/{name}") == name }
+  })
+}
+
+test "either file of a set can be made again beside the other" with scenarios {
+  lost = each("puzzles/7-set-puzzles.html", "puzzles/7-set-keys.html")
+  with_tool(() => {
+    expect run_command("1 2 3 --set 3 --seed 7").exit_code == 0
+    earlier = read_file(lost)
+    scenarios.remove_file(lost)
+    expect run_command("3 2 1 --set 3 --seed 7").exit_code == 0
+    expect read_file(lost) == earlier
+  })
+}
+
+test "a set's random number passes over any set or sheet, but not a single puzzle" with scenarios {
+  taken = ["7-set-puzzles.html", "8-set-keys.html", "9-1-puzzle.svg", "10-40-key.svg"]
+  with_tool(() => {
+    for name in taken { write_file("puzzles/{name}", "") }
+    write_file("puzzles/11-puzzle.svg", "")
+    Random.below.answer_next(7)
+    expect run_command("1 2 3 --set 2").stdout.starts_with("No. 11: a set")
+    Random.below.answer_next(7)
+    expect run_command("1 2 3").stdout.starts_with("No. 7:")
+  })
+}
+
+table Mistake    | arguments: Str                     | message: Str {
+  no_weights     | ""                                 | "at least two weights"
+  one_weight     | "5"                                | "at least two weights"
+  repeated       | "1 2 1"                            | "must all be different"
+  zero           | "0 1"                              | "from 1 to 1,000,000"
+  negative       | "1 -2"                             | "from 1 to 1,000,000"
+  fraction       | "1 2.5"                            | "has to be an integer"
+  too_heavy      | "1 1000000"                        | "add up to at most 1,000,000"
+  all_hints      | "1 2 3 --hints 3"                  | "leave a pan empty"
+  no_number      | "1 2 3 --replace"                  | "--seed"
+  no_set_number  | "1 2 3 4 5 6 --sheet 7"            | "--seed"
+  sheet_zero     | "1 2 3 4 5 --seed 1 --sheet 0"     | "from 1 to 40"
+  sheet_negative | "1 2 3 4 5 --seed 1 --sheet -1"    | "from 1 to 40"
+  sheet_41       | "1 2 3 4 5 --seed 1 --sheet 41"    | "from 1 to 40"
+  sheet_of_two   | "1 2 --seed 1 --sheet 2"           | "two weights allow just 1"
+  sheet_of_three | "1 2 3 --seed 1 --sheet 4"         | "three allow 3"
+  sheet_of_four  | "1 2 3 4 --seed 1 --sheet 16"      | "four allow 15"
+  set_of_one     | "1 2 3 4 5 --set 1"                | "from 2 to 40"
+  set_negative   | "1 2 3 4 5 --set -1"               | "from 2 to 40"
+  set_41         | "1 2 3 4 5 --set 41"               | "from 2 to 40"
+  set_of_two     | "1 2 --set 2"                      | "two weights allow just 1"
+  set_of_three   | "1 2 3 --set 4 --easy"             | "three allow 3"
+  set_of_four    | "1 2 4 8 --set 16 --seed 9"        | "four allow 15"
+  set_and_sheet  | "1 2 3 --set 3 --sheet 1 --seed 1" | "not both"
+  set_no_number  | "1 2 3 --set 3 --replace"          | "--seed"
 }
 
 test "a mistake in the command line is explained" with scenarios {
@@ -235,7 +313,7 @@ test "a mistake in the command line is explained" with scenarios {
 }
 
 test "a set or a sheet can have 20 weights, but not 21" with scenarios {
-  option = "--sheet 1"
+  option = each("--sheet 1", "--set 2")
   twenty = samples.one_to(20).map(weight => "{weight}").join(" ")
   with_tool(() => {
     outcome = run_command("{twenty} 21 {option} --seed 1")
@@ -249,6 +327,15 @@ test "a folder that can't be made is reported" with scenarios {
   with_tool(() => {
     outcome = run_command("1 2 3 -o taken")
     expect outcome.exit_code == 1 and outcome.stdout == "" and outcome.stderr.contains("taken")
+  })
+}
+
+test "no set's puzzles are left without their own keys" with scenarios {
+  with_tool(() => {
+    write_file("puzzles/7-set-puzzles.html", "earlier puzzles")
+    write_file("puzzles/7-set-keys.html/in-the-way", "")
+    expect run_command("1 2 3 --set 2 --seed 7 --replace").exit_code == 1
+    expect read_file("puzzles/7-set-puzzles.html") is none
   })
 }
 
@@ -279,6 +366,7 @@ test "runs that draw the same number at once all keep their sheets"
   options = Options {
     weights: [1, 2],
     seed: none,
+    set_size: none,
     place: none,
     easy: false,
     out: none,
@@ -288,6 +376,23 @@ test "runs that draw the same number at once all keep their sheets"
   _ = tasks.map([1, 2, 3], _ => make_and_save(options))
   expect io.list_names("puzzles")
     == ["0-key.svg", "0-puzzle.svg", "1-key.svg", "1-puzzle.svg", "2-key.svg", "2-puzzle.svg"]
+}
+
+test "sets that draw the same number at once both keep their files"
+    with Random = AlwaysZero {}, Fs, Disk, FileInfo, FileControl = FakeDisk.new() {
+  options = Options {
+    weights: [1, 2, 3],
+    seed: none,
+    easy: false,
+    set_size: 2,
+    place: none,
+    out: none,
+    replace: false,
+  }
+
+  _ = tasks.map([1, 2], _ => make_and_save(options))
+  expect io.list_names("puzzles")
+    == ["0-set-keys.html", "0-set-puzzles.html", "1-set-keys.html", "1-set-puzzles.html"]
 }
 
 test "a crash or a failing disk never leaves a puzzle beside the wrong key" with scenarios {
