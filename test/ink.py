@@ -159,6 +159,9 @@ def trace(path):
 
 def read(path):
     with open(path, encoding="utf-8") as file:
-        source = file.read()
+        return parse(file.read())
+
+
+def parse(source):
     assert "<!" not in source and "<?" not in source, "the parser would skip this markup"
     return Element(ElementTree.fromstring(source))

@@ -196,10 +196,11 @@ def check_heading(page, expected):
 def check_key_can_be_made_again(puzzle, key_path):
     """Loses the key, and asks for it by what's printed on the puzzle alone."""
     heading = puzzle.children[1].children[1].text
-    seed, easy = re.fullmatch(r"No\. (\d+)( \(easy\))?", heading).groups()
+    seed, place, easy = re.fullmatch(r"No\. (\d+)(?:-(\d+))?( \(easy\))?", heading).groups()
     arguments = [each.label("weight") for each in puzzle.of_class("tray")]
     arguments += ["--seed", seed, "--hints", str(len(puzzle.of_class("used")))]
     arguments += ["--easy"] if easy else []
+    arguments += ["--sheet", place] if place else []
 
     os.replace(key_path, "lost.svg")
     subprocess.check_output([os.environ["PROGRAM"], *arguments])
@@ -256,16 +257,22 @@ def check(weights, seed, *options):
     arguments = [*map(str, weights), "--seed", str(seed), "--replace", *options]
     summary = subprocess.check_output([os.environ["PROGRAM"], *arguments], text=True)
     puzzle, key = (ink.read(path) for path in summary.splitlines()[1:])
+    clue_count = check_pair(puzzle, key, weights, seed, "--easy" in options)
+    assert f"with {clue_count} revealed" in summary
+    check_key_can_be_made_again(puzzle, summary.splitlines()[2])
+
+
+def check_pair(puzzle, key, weights, number, is_easy):
+    """Checks a puzzle and its key. Returns how many weights are revealed."""
     check_page(puzzle)
     check_page(key)
     for page in (puzzle, key):
-        check_heading(page, f"No. {seed} (easy)" if "--easy" in options else f"No. {seed}")
+        check_heading(page, f"No. {number} (easy)" if is_easy else f"No. {number}")
     check_gives_nothing_away(puzzle)
-    check_key_can_be_made_again(puzzle, summary.splitlines()[2])
     (top, pans), (key_top, key_pans) = read_mobile(puzzle), read_mobile(key)
 
     assert shape(top) == shape(key_top)
-    check_arms(key_top, key, len(weights), "--easy" in options)
+    check_arms(key_top, key, len(weights), is_easy)
     answer = [pan.weight for pan in key_pans]
     assert sorted(answer) == sorted(weights)
     assert level_weight(key_top) == sum(weights)
@@ -278,7 +285,6 @@ def check(weights, seed, *options):
     tray = [(int(g.label("weight")), bool(g.of_class("used"))) for g in puzzle.of_class("tray")]
     assert tray == [(weight, weight in clues) for weight in sorted(weights)]
     assert len(puzzle.of_class("weight")) == len(weights) + len(clues)
-    assert f"with {len(clues)} revealed" in summary
     assert all(pan.weight in (0, weight) for pan, weight in zip(pans, answer))
 
     empty = [pan for pan in pans if not pan.weight]
@@ -291,34 +297,36 @@ def check(weights, seed, *options):
             if level_weight(top):
                 solutions.append([pan.weight for pan in pans])
         assert solutions == [answer]
+    return len(clues)
 
 
 def one_to(count):
     return list(range(1, count + 1))
 
 
-for count in range(2, 9):
-    for seed in range(3):
-        check(one_to(count), seed)
-        check(one_to(count), seed, "--easy")
-check(one_to(12), 1, "--hints", "4")
-check(one_to(5), 1, "--hints", "4")
-check(one_to(16), 25)
-check([100, 50, 20, 10, 5, 2, 1], 1)
-check([17, 23, 101, 250, 999, 64], 1)
+if __name__ == "__main__":
+    for count in range(2, 9):
+        for seed in range(3):
+            check(one_to(count), seed)
+            check(one_to(count), seed, "--easy")
+    check(one_to(12), 1, "--hints", "4")
+    check(one_to(5), 1, "--hints", "4")
+    check(one_to(16), 25)
+    check([100, 50, 20, 10, 5, 2, 1], 1)
+    check([17, 23, 101, 250, 999, 64], 1)
 
-# Uneven weights need long arms, which get smaller units and wider tags.
-dice = random.Random(1)
-for seed in range(40):
-    heaviest = dice.choice([20, 50, 200, 5_000, 140_000])
-    check(dice.sample(range(1, heaviest), dice.randint(2, 7)), seed)
+    # Uneven weights need long arms, which get smaller units and wider tags.
+    dice = random.Random(1)
+    for seed in range(40):
+        heaviest = dice.choice([20, 50, 200, 5_000, 140_000])
+        check(dice.sample(range(1, heaviest), dice.randint(2, 7)), seed)
 
-# The extremes: the longest arm, the widest spread of weights, the most weights and the longest number.
-check([1, 999_999], 1)
-check([2**power for power in range(19)], 1)
-check([100_003, 200_017, 54_321, 7, 333_333, 99, 12_345], 5)
-check(one_to(1413), 1)
-check(one_to(1413), 1, "--easy")
-check(one_to(5), 2**56, "--easy", "--hints", "2")
+    # The extremes: the longest arm, the widest spread, the most weights and the longest number.
+    check([1, 999_999], 1)
+    check([2**power for power in range(19)], 1)
+    check([100_003, 200_017, 54_321, 7, 333_333, 99, 12_345], 5)
+    check(one_to(1413), 1)
+    check(one_to(1413), 1, "--easy")
+    check(one_to(5), 2**56, "--easy", "--hints", "2")
 
-assert 2 * max(overhangs) < min(gaps), "the widest parts would collide if they were neighbors"
+    assert 2 * max(overhangs) < min(gaps), "the widest parts would collide if they were neighbors"

@@ -36,3 +36,9 @@ wait
 [ "$(wc -l < winners)" -eq 1 ]
 "$PROGRAM" 1 2 3 "$(cat winners)" --seed 1 --out alone
 diff -r race alone
+
+# A set that the weights don't allow is a mistake, so not even its folder is made.
+status=0
+"$PROGRAM" 1 2 4 8 --set 16 --out never 2> message || status=$?
+[ $status = 2 ]
+[ ! -e never ]
