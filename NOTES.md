@@ -44,7 +44,7 @@ None.
 - A puzzle's key is the other file of its pair. So 12, 12-7 and the set 12 can share a folder though
   they have different weights, and `--replace` on one of them leaves the others alone.
 - Each sheet of a set is the best-looking mobile found that isn't like an earlier sheet, so with few
-  weights, the later sheets have longer arms.
+  weights, the later sheets tend to have longer arms.
 - Without `--easy`, a set of four weights may mix sheets that have a three-hook arm with sheets that
   don't. It still stops at 15.
 - Two weights can't make a set, but `--sheet 1` works.

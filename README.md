@@ -8,14 +8,18 @@ the weights will balance. The key shows that placement, and the arithmetic at ea
     tmp/main 1 2 3 4 5 6 7                         # a random puzzle, saved in puzzles/
     tmp/main 1 2 5 10 20 50 --seed 12 --out week1  # week1/12-puzzle.svg and week1/12-key.svg
     tmp/main 1 2 3 4 5 6 7 8 --easy --hints 2
+    tmp/main 1 2 3 4 5 6 --set 30 --seed 12        # a different puzzle for each of 30 students
+    tmp/main 1 2 3 4 5 6 --sheet 7 --seed 12       # the seventh of those again
 
 | Option | What it does |
 |-|-|
 | `--seed N` | Makes puzzle number N, which is printed on both sheets. The same weights, number and `--easy` give the same mobile. Without it, a number is picked that's free in the folder. |
 | `--easy` | Hangs just two loads from each arm, so that a student can share out the total from the top down, with no guessing. Otherwise an arm has two or three. Both sheets say so, as in "No. 12 (easy)". |
 | `--hints N` | Reveals at least N weights. The mobile stays the same, so a class can share one key. Save each version in its own folder, since they share a number. |
+| `--set N` | Makes a class set of 2 to 40 different puzzles, as two HTML files. |
+| `--sheet N` | Makes sheet N of a set by itself, as two SVG files. It needs `--seed`, and can't go with `--set`. |
 | `-o`, `--out FOLDER` | Saves there in place of puzzles/. |
-| `--replace` | Replaces both sheets with the number that `--seed` gives, whatever they hold. It needs `--seed`. |
+| `--replace` | Replaces the two files that this run would save, whatever they hold. It needs `--seed`. |
 
 Without `--replace`, no saved file is changed. A sheet that's already there, byte for byte, is left
 alone, and a missing one is saved, so a lost puzzle or key can be made again beside its partner. If
@@ -35,18 +39,45 @@ ruling out other placements. That's rare up to 50, common at 60 and usual from 8
 starts at about 110, and nearly always happens from 120. The key's "only placement that works" then
 takes the revealed weights as given.
 
+## Class sets
+
+`--set 30 --seed 12` saves 12-set-puzzles.html and 12-set-keys.html. Open each in a browser and print
+it, on Letter or A4, to get one sheet on each page. Wide mobiles come out larger in landscape. The
+puzzles are headed "No. 12-1" and so on, and have a line for a name. The keys begin with a page to
+mark from, which lists each sheet's weights as their pans hang from left to right, the higher pan
+first in a tie.
+
+No two sheets have the same groups of weights below their arms. With five or more weights, every
+sheet has an arm with three hooks, unless it's `--easy`. Two weights allow one sheet, three allow 3,
+four allow 15, and five to twenty allow 40. A set of 40 takes under a second with a few small
+weights, and about 12 seconds with twenty very heavy ones.
+
+A sheet depends only on the weights, the number, `--easy` and its place. So for a late student, or
+one who needs `--hints`, `--sheet 7 --seed 12` saves 12-7-puzzle.svg and 12-7-key.svg just as they
+are in the set, whether or not that was saved. A set's two files are a pair, and so are a sheet's.
+Each pair is saved by the rules above, whatever other files have its number, and a larger set counts
+as different. Without `--seed`, a set gets a number that no set or sheet of one has in the folder.
+
 ## How sure it is
 
-**Proved,** for every puzzle that gets made:
+**Proved,** for every puzzle that gets made, alone or in a set:
 - No placement but the key's uses each weight once, keeps the revealed weights and balances every
   arm. The solver can't overlook one.
 - At least one pan is left empty. Just as many weights are revealed as you ask for, or more if the
   solver gave up on the mobile.
 - The puzzle's file is drawn from its number, whether it's easy, the sorted weights, the mobile and
-  the revealed weights. The code that draws it is never given the answer.
-- It only removes or saves over a file if you give `--replace`, and then only the two with that
-  number in that folder. Otherwise it only saves under a name that it has found to be free, and only
+  the revealed weights, and so is a set's file of puzzles. The code that draws them is never given an
+  answer.
+- It only removes or saves over a file if you give `--replace`, and then only the run's own two in
+  that folder. Otherwise it only saves under a name that it has found to be free, and only
   once it has found each of the two files to be missing or to hold just the sheet that belongs there.
+
+**Proved,** for every set that gets made:
+- It has as many sheets as you asked for, all with your weights, and no two group them alike.
+- With `--easy`, no arm has three hooks. Without it, and with five or more weights, every sheet has
+  one that does.
+- A sheet has the same mobile and answer whatever the size of the set and the number of hints. With
+  the same hints it reveals the same weights, and `--sheet` makes that very puzzle.
 
 **Checked on every run,** with a proof that no puzzle gets past the checks:
 - There's one pan for each weight, and the key uses each weight exactly once.
@@ -57,7 +88,9 @@ takes the revealed weights as given.
 
 **Only tested:**
 - That a mobile is always found and passes those checks, that the solver doesn't give up on
-  classroom puzzles, and that `--hints` leaves the mobile and its answer the same.
+  classroom puzzles, and that `--hints` leaves a single puzzle's mobile and answer the same.
+- That the weights always fill their set, that its mobiles are compact, and that a number gives the
+  same puzzle as it did in earlier versions of the program.
 - All that's drawn. test/read_sheets.py rebuilds about 90 mobiles from their saved SVG alone. It
   measures every shape, to see that nothing collides or leaves the page, that the arms are to one
   scale, and that pivots and dots are in place. It estimates text from Helvetica's widths.
@@ -66,6 +99,11 @@ takes the revealed weights as given.
   where at most eight pans are empty.
 - That the headings are right and keep clear of the title, and that what's printed on a puzzle makes
   its key again, byte for byte. That script checks these too.
+- That a set's files show its sheets in order, that the page to mark from agrees with the keys, and
+  that nothing is hidden around the puzzles. test/read_sets.py checks these on 17 sets, and puts each
+  sheet through the checks above.
+- That each sheet prints on one page, as large as fits. test/print_sets.py measures that in
+  Chromium's PDFs, and is skipped if there's no Chromium. No other browser has been tried.
 - That the options are passed on, that a missing sheet does get saved, and what a refusal says.
 - That two runs at once can't pick the same number, that just one saves if they're given the same,
   and that a crash, a failing disk or a second run never leaves a puzzle beside the wrong key.
@@ -74,5 +112,6 @@ takes the revealed weights as given.
 
 In src/, `mobile` defines balance, and `puzzle` states the rules as claims. `builder` drafts mobiles
 with `lever` and `layout`, `solver` looks for other placements, and `maker` picks the best draft.
-`picture`, `working` and `sheet` draw the pages. test/ink.py measures an SVG for the tests, and has
-to be taught any new kind of shape.
+`class_set` asks it for one sheet after another, each with a new `grouping`. `picture`, `working` and
+`sheet` draw the pages, and `booklet` gathers a set's. test/ink.py measures an SVG for the tests, and
+has to be taught any new kind of shape.
