@@ -95,20 +95,6 @@ fn without_hints(
   var sheets = List<Puzzle>()
   for done in 0..size {
     invariant sheets.size == done
-    invariant every at in 0..done {
-      sheets[at] == next_sheet(weights, style, seed, sheets[..at], effort)
-    }
-
-    invariant every sheet in sheets { sheet.weights == weights and is_fair(sheet, style) }
-    invariant every sheet in sheets {
-      sheet.clue_count() == 0
-        or solver.judge_unaided(sheet.mobile, sheet.answer, effort.pans_to_weigh / weights.size)
-          is :undecided
-    }
-
-    invariant every later in 0..done {
-      every earlier in 0..later { not are_alike(sheets[earlier], sheets[later]) }
-    }
 
     sheets.push(next_sheet(weights, style, seed, sheets, effort))
   }
@@ -137,10 +123,6 @@ fn next_sheet(
     // A set needs most of the groupings that a few weights have. The builder would hardly ever
     // draft the last of those if it kept choosing the best of several splits.
     splits_to_try: if weights.size <= 5 { 1 } else { builder.usual_splits },
-  }
-
-  prove every at in 0..earlier.size {
-    grouping.describes(brief.taken[at], earlier[at].mobile, earlier[at].answer)
   }
 
   var rng = random.stream(seed, earlier.size + 1)

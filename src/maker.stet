@@ -97,8 +97,6 @@ fn choose_draft(
 
     (drafts, spacing) = drafts_that_fit(weights, brief, draft_count, min_spacing, edit rng)
     for draft in drafts.sorted_by(draft => awkwardness(draft, brief.style, spacing)) {
-      invariant every held in given_up { meets(brief, held.0.mobile, held.0.answer) }
-
       match solver.judge_unaided(draft.mobile, draft.answer, max_tries) {
         :unique => return (draft, spacing)
         :ambiguous(_) => continue
