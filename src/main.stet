@@ -75,6 +75,21 @@ spec fn was_told_to_replace(path: Path) -> Bool {
 }
 
 fn make_and_save(options: Options) {
+  // The sheets are headed with the number and the style that their puzzle was made from.
+  claim before save_sheets(made, number, style, _, _) {
+    number.place == options.place and (style is :easy) == options.easy and match number.place {
+      none => maker.make(options.weights, style, options.hints, number.seed) returned made
+      some(place) =>
+        made == class_set.make(options.weights, style, options.hints, number.seed, place)[place - 1]
+    }
+  }
+
+  claim before save_set(sheets, seed, style, _, _) {
+    options.set_size is some(size)
+      and (style is :easy) == options.easy
+      and sheets == class_set.make(options.weights, style, options.hints, seed, size)
+  }
+
   folder = options.folder()
   io.make_folders(folder)
   _lock = io.lock("{folder}/")  // Another run may be saving sheets with the same number.
@@ -89,15 +104,6 @@ fn make_and_save(options: Options) {
 }
 
 fn make_and_save_one(options: Options, seed: Int, folder: Path) {
-  // The sheets are headed with the number and the style that their puzzle was made from.
-  claim before save_sheets(made, number, style, _, _) {
-    number.place == options.place and (style is :easy) == options.easy and match number.place {
-      none => maker.make(options.weights, style, options.hints, number.seed) returned made
-      some(place) =>
-        made == class_set.make(options.weights, style, options.hints, number.seed, place)[place - 1]
-    }
-  }
-
   (number, style) = (Number { seed, place: options.place }, options.style())
   made = match number.place {
     none => maker.make(options.weights, style, options.hints, seed)
@@ -114,11 +120,6 @@ fn make_and_save_one(options: Options, seed: Int, folder: Path) {
 }
 
 fn make_and_save_set(options: Options, size: Int, seed: Int, folder: Path) {
-  claim before save_set(sheets, number, style, _, _) {
-    sheets == class_set.make(options.weights, style, options.hints, number, size)
-      and (style is :easy) == options.easy
-  }
-
   sheets = class_set.make(options.weights, options.style(), options.hints, seed, size)
   save_set(sheets, seed, options.style(), folder, options.replace)
 
