@@ -1,7 +1,10 @@
 # Notes
 
 ## Open questions
-None.
+- What should `--show` do if it would fill the last empty pan? Its ticket says that it comes on top
+  of whatever else is revealed, but rule 8 keeps a pan for the student. For now the run is refused,
+  and so is a whole set if that happens on any one sheet. The other way would be to drop a hint from
+  that sheet, but then a student who comes back wouldn't keep what they had.
 
 ## Rules that must always hold
 1. Every weight that I give is used exactly once.
@@ -20,6 +23,8 @@ None.
 13. Every sheet of a set keeps every rule that a single puzzle does.
 14. A number such as 12 or 12-7 goes on giving the puzzle that was printed, whatever the size of the
     set.
+15. A weight that's shown is in the pan where the key has it.
+16. `--show` changes no mobile and no key.
 
 ## Other rules
 - A mobile with two placements is changed. The puzzle is the best-looking one that fits the page
@@ -37,6 +42,12 @@ None.
 - Two numbers may give the same puzzle, and so may sheets of two different sets.
 - The order in which the weights are given makes no difference.
 - `--hints` has to leave at least one pan empty.
+- `--show` adds to whatever the sheet would reveal without it, and a weight counts once however it
+  came to be revealed. Puzzles that reveal the same weights are the same file.
+- `--show` has to be one of the weights, and has to leave a pan empty. Otherwise the run exits with 2
+  and saves nothing. Whether a pan is left can depend on the number, even a random one, so it's only
+  found out once the folder has been made.
+- `--sheet` with `--show` is only refused if that sheet would be full, whatever the others would be.
 - The key is saved first, so a run that fails may leave a key with no puzzle. With `--replace`, the
   earlier puzzle is removed before that, and the key that's left may be the old one or the new.
 - A folder, a pipe or a broken link with a sheet's name counts as a file that can't be read.
