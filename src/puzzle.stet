@@ -156,6 +156,16 @@ pub fn Puzzle.give_hints(edit self, count: Size, edit rng: Rng) {
   }
 }
 
+// The same puzzle with these weights revealed as well, or none if that would fill every pan.
+pub fn Puzzle.showing(self, shown: [Int]) -> Puzzle? {
+  clues = List<Weight?>.filled_by(@answer.size, pan => {
+    if shown.has(@answer[pan]) { some(@answer[pan]) } else { @clues[pan] }
+  })
+
+  if not clues.has(none) { return none }
+  Puzzle { ..self, clues }
+}
+
 fn reveal_at_random(edit clues: List<Weight?>, answer: [Weight], count: Size, edit rng: Rng) {
   claim clues.size == old clues.size
   claim empty_count(clues) == max(empty_count(old clues) - count, 0)

@@ -58,3 +58,18 @@ test "hints add to the weights that had to be revealed" {
   puzzle.give_hints(count, edit rng)
   expect puzzle.clue_count() == max(count, 1) and puzzle.clues[0] == 5
 }
+
+test "a weight that's shown goes in its own pan, however often it's named" {
+  puzzle = finish([6, 1, 2], Draft { mobile: two_arms(), answer: [1, 2, 6] })
+  expect puzzle.showing([]) == puzzle
+  expect puzzle.showing([6]) == Puzzle { ..puzzle, clues: [none, none, 6] }
+  expect puzzle.showing([6, 1, 6]) == Puzzle { ..puzzle, clues: [1, none, 6] }
+  expect puzzle.showing([1, 6]) == puzzle.showing([6, 1, 6])
+}
+
+test "shown weights add to those that had to be revealed, but can't fill the last pan" {
+  puzzle = finish([2, 5, 6], Draft { mobile: two_ways(), answer: [5, 2, 6] })
+  expect puzzle.showing([5]) == puzzle
+  expect puzzle.showing([6]) == Puzzle { ..puzzle, clues: [5, none, 6] }
+  expect puzzle.showing([2, 6]) is none
+}
