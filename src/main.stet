@@ -14,6 +14,7 @@ data Options {
   weights: WeightSet,  // two or more different whole numbers
   seed: Size?,         // the puzzle's or the set's number, which is random if it's left out
   hints: Size = 0,     // reveal at least N weights
+  show: List<Text>,    // reveal the weight W, on top of any hints
   easy: Bool,          // hang just two loads from each arm
   set_size: Int?,      // make a set of N different puzzles, and save them and their keys as HTML
   place: Int?,         // make sheet N of the set whose number --seed gives, by itself
@@ -21,6 +22,8 @@ data Options {
   replace: Bool,       // replace this run's two files, whose number --seed gives
 }
   where hints < weights.size, "--hints has to leave a pan empty",
+    show.all(word => word.to_int() is some(n) and weights.any(weight => weight == n)),
+    "--show has to be one of the weights",
     seed is not none or not replace, "--replace needs --seed, to say which puzzle to replace",
     set_size is none or place is none,
     "give --set for a whole set or --sheet for one sheet, but not both",
@@ -33,13 +36,22 @@ data Options {
     "--sheet has to be from 1 to 40, but two weights allow just 1 sheet, three allow 3 and four allow 15"
 
 Options is cli.Cli {
-  weights as "WEIGHT", set_size as "--set N", place as "--sheet N", out as "-o --out FOLDER"
+  weights as "WEIGHT",
+  show as "--show W",
+  set_size as "--set N",
+  place as "--sheet N",
+  out as "-o --out FOLDER"
 }
 
 fn Options.folder(self) -> Path { @out?.path() else "puzzles" }
 
 fn Options.style(self) -> Style {
   if @easy { :easy } else { :mixed }
+}
+
+// --show is read as text, so that 2.5 gets the same message as anything else that isn't a weight.
+fn Options.shown(self) -> List<Int> {
+  @show.map(word => word.to_int() else panic("--show was checked"))
 }
 
 // A random seed is short enough to read off a sheet and type in.
@@ -55,7 +67,10 @@ fn main() -> u8 {
   claim never uses files except [io.make_folders, io.lock, io.exists, save_sheets, save_set]
 
   options = cli.read<Options>("hang-the-weights") catch e { return cli.report(e) }
-  make_and_save(options) catch e { return io.report(1, "hang-the-weights: {e}") }
+  make_and_save(options) catch e {
+    if e is cli.Error(mistake) { return cli.report(mistake) }
+    return io.report(1, "hang-the-weights: {e}")
+  }
 
   0
 }
@@ -105,11 +120,12 @@ fn make_and_save(options: Options) {
 
 fn make_and_save_one(options: Options, seed: Int, folder: Path) {
   (number, style) = (Number { seed, place: options.place }, options.style())
-  made = match number.place {
+  hinted = match number.place {
     none => maker.make(options.weights, style, options.hints, seed)
     some(place) => class_set.make_one(options.weights, style, options.hints, seed, place)
   }
 
+  made = with_shown(hinted, options.shown(), number)
   save_sheets(made, number, style, folder, options.replace)
 
   arms = made.mobile.hook_counts().size.with_noun("arm", "arms")
@@ -120,11 +136,24 @@ fn make_and_save_one(options: Options, seed: Int, folder: Path) {
 }
 
 fn make_and_save_set(options: Options, size: Int, seed: Int, folder: Path) {
-  sheets = class_set.make(options.weights, options.style(), options.hints, seed, size)
+  hinted = class_set.make(options.weights, options.style(), options.hints, seed, size)
+  var sheets = List<Puzzle>()
+  for at, made in hinted {
+    sheets.push(with_shown(made, options.shown(), Number { seed, place: at + 1 }))
+  }
+
   save_set(sheets, seed, options.style(), folder, options.replace)
 
   Console.print("No. {seed}: a set of {size} puzzles with {options.weights.size} weights")
   Console.print("{set_puzzles_file(folder, seed)}\n{set_keys_file(folder, seed)}")
+}
+
+// Whether a pan is left depends on which weights the hints took, so Options can't check it.
+fn with_shown(made: Puzzle, shown: [Int], number: Number) -> Puzzle {
+  made.showing(shown) else fail cli.invalid(
+    "hang-the-weights",
+    "--show has to leave a pan empty, but No. {number.label()} would have every weight revealed",
+  )
 }
 
 // A random number that isn't taken. Counting up finds one however full the folder is.

@@ -9,6 +9,7 @@ cmp puzzles/3-key.svg new/folder/3-key.svg
 
 "$PROGRAM" --help > help
 grep -q WEIGHT help
+grep -q -e "--show W" help
 
 # The same puzzle again leaves its files alone, and doesn't just write the same bytes.
 before=$(ls -i puzzles)
