@@ -60,11 +60,19 @@ def check_marking_page(page, caption, expected_rows):
 ties = 0
 
 
-def check(weights, size, seed, is_easy=False, hints=0):
+def check(weights, size, seed, is_easy=False, hints=0, shown=()):
     global ties
-    print("checking", weights, size, seed, is_easy, hints)
+    print("checking", weights, size, seed, is_easy, hints, shown)
     options = [*weights, "--seed", seed, "--hints", hints, "--replace"] + ["--easy"] * is_easy
     summary, *paths = run(*options, "--set", size)
+    hinted = [read_sheets.crossed_off(ink.parse(each)) for each in pictures(contents(paths[0]))]
+    assert all(len(revealed) == hints for revealed in hinted)
+    if shown:
+        plain_keys = contents(paths[1])
+        options += read_sheets.showing(shown)
+        summary, *paths = run(*options, "--set", size)
+        assert contents(paths[1]) == plain_keys, "--show changed a key"
+
     assert summary == f"No. {seed}: a set of {size} puzzles with {len(weights)} weights"
     puzzles, (marking, *keys) = (pictures(contents(path)) for path in paths)
     assert len(puzzles) == len(keys) == size
@@ -74,7 +82,9 @@ def check(weights, size, seed, is_easy=False, hints=0):
     groupings, rows = set(), []
     for place, sources in enumerate(zip(puzzles, keys), 1):
         puzzle, key = map(ink.parse, sources)
-        assert read_sheets.check_pair(puzzle, key, weights, f"{seed}-{place}", is_easy) == hints
+        revealed = hinted[place - 1] | set(shown)
+        clue_count = read_sheets.check_pair(puzzle, key, weights, f"{seed}-{place}", is_easy)
+        assert clue_count == len(revealed) and read_sheets.crossed_off(puzzle) == revealed
         assert ">Name:<" in sources[0] and "Name" not in sources[1]
 
         top, pans = read_sheets.read_mobile(key)
@@ -94,7 +104,7 @@ def check(weights, size, seed, is_easy=False, hints=0):
     summary, *paths = run(*options, "--sheet", place)
     assert summary.startswith(f"No. {seed}-{place}: {len(weights)} weights on ")
     assert list(map(contents, paths)) == [puzzles[place - 1], keys[place - 1]]
-    read_sheets.check_key_can_be_made_again(ink.read(paths[0]), paths[1])
+    read_sheets.check_key_can_be_made_again(ink.read(paths[0]), paths[1], bool(shown))
 
 
 for is_easy in (False, True):
@@ -104,6 +114,8 @@ for is_easy in (False, True):
     check([12, 17, 23, 31, 45], 40, 5, is_easy, hints=4)
 check(one_to(6), 30, 12)
 check(one_to(12), 10, 1, hints=5)
+check([1, 2, 5, 10, 20, 50], 30, 3, is_easy=True, hints=1, shown=[50])
+check(one_to(7), 10, 4, hints=2, shown=[6, 2, 6])
 
 dice = random.Random(1)
 for seed in range(4):

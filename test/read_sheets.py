@@ -6,6 +6,7 @@ It shares nothing with the program, so it also covers the drawing, which isn't p
 import itertools
 import math
 import os
+import pathlib
 import random
 import re
 import subprocess
@@ -193,19 +194,33 @@ def check_heading(page, expected):
     assert title.box.right + MIN_VISIBLE < number.box.left, "the number runs into the title"
 
 
-def check_key_can_be_made_again(puzzle, key_path):
-    """Loses the key, and asks for it by what's printed on the puzzle alone."""
+def crossed_off(puzzle):
+    return {int(each.label("weight")) for each in puzzle.of_class("tray") if each.of_class("used")}
+
+
+def showing(weights):
+    return [word for weight in weights for word in ("--show", str(weight))]
+
+
+def check_key_can_be_made_again(puzzle, key_path, used_show=False):
+    """Loses the key, and asks for it by what's printed on the puzzle alone.
+
+    Naming the weights that are crossed off always works. Counting them does unless it used --show.
+    """
     heading = puzzle.children[1].children[1].text
     seed, place, easy = re.fullmatch(r"No\. (\d+)(?:-(\d+))?( \(easy\))?", heading).groups()
     arguments = [each.label("weight") for each in puzzle.of_class("tray")]
-    arguments += ["--seed", seed, "--hints", str(len(puzzle.of_class("used")))]
+    arguments += ["--seed", seed]
     arguments += ["--easy"] if easy else []
     arguments += ["--sheet", place] if place else []
 
-    os.replace(key_path, "lost.svg")
-    subprocess.check_output([os.environ["PROGRAM"], *arguments])
-    with open(key_path, "rb") as made_again, open("lost.svg", "rb") as lost:
-        assert made_again.read() == lost.read(), "that's another puzzle's key"
+    by_name = showing(crossed_off(puzzle))
+    by_count = ["--hints", str(len(puzzle.of_class("used")))]
+    for revealed in [by_name] if used_show else [by_name, by_count]:
+        os.replace(key_path, "lost.svg")
+        subprocess.check_output([os.environ["PROGRAM"], *arguments, *revealed])
+        with open(key_path, "rb") as made_again, open("lost.svg", "rb") as lost:
+            assert made_again.read() == lost.read(), "that's another puzzle's key"
 
 
 # The markup of each kind of thing that has to look the same on every puzzle sheet.
@@ -253,13 +268,20 @@ def check_arms(top, key, weight_count, is_easy):
 
 
 def check(weights, seed, *options):
-    print("checking", weights[:10], seed, options)
+    print("checking", weights[:10], seed, options[:10])
     arguments = [*map(str, weights), "--seed", str(seed), "--replace", *options]
     summary = subprocess.check_output([os.environ["PROGRAM"], *arguments], text=True)
     puzzle, key = (ink.read(path) for path in summary.splitlines()[1:])
     clue_count = check_pair(puzzle, key, weights, seed, "--easy" in options)
     assert f"with {clue_count} revealed" in summary
-    check_key_can_be_made_again(puzzle, summary.splitlines()[2])
+    check_key_can_be_made_again(puzzle, summary.splitlines()[2], "--show" in options)
+    return crossed_off(puzzle), pathlib.Path(summary.splitlines()[2]).read_bytes()
+
+
+def check_show(weights, seed, shown, *options):
+    """--show reveals its weights on top of the others, and leaves the key as it was."""
+    revealed, key = check(weights, seed, *options)
+    assert check(weights, seed, *options, *showing(shown)) == (revealed | set(shown), key)
 
 
 def check_pair(puzzle, key, weights, number, is_easy):
@@ -315,6 +337,11 @@ if __name__ == "__main__":
     check([100, 50, 20, 10, 5, 2, 1], 1)
     check([17, 23, 101, 250, 999, 64], 1)
 
+    for weight in one_to(8):
+        check_show(one_to(8), 7, [weight], "--hints", "2")
+    check_show([50, 20, 10, 5, 2, 1], 3, [50, 1, 50], "--easy")
+    check_show(one_to(100), 1, [100, 1, 50])  # The solver reveals some of these unasked.
+
     # Uneven weights need long arms, which get smaller units and wider tags.
     dice = random.Random(1)
     for seed in range(40):
@@ -325,7 +352,7 @@ if __name__ == "__main__":
     check([1, 999_999], 1)
     check([2**power for power in range(19)], 1)
     check([100_003, 200_017, 54_321, 7, 333_333, 99, 12_345], 5)
-    check(one_to(1413), 1)
+    check_show(one_to(1413), 1, one_to(1413)[::2])
     check(one_to(1413), 1, "--easy")
     check(one_to(5), 2**56, "--easy", "--hints", "2")
 
