@@ -6,7 +6,7 @@ import ./booklet
 import ./builder { Style }
 import ./class_set { max_sheets, max_weights, sheets_allowed }
 import ./maker
-import ./puzzle { Puzzle, Question, WeightSet }
+import ./puzzle { Puzzle, Question, WeightSet, only_adds }
 import ./sheet { Number }
 
 // Makes a hanging mobile puzzle for a set of different weights, and saves it and its key as SVG.
@@ -51,6 +51,8 @@ fn Options.style(self) -> Style {
 
 // --show is read as text, so that 2.5 gets the same message as anything else that isn't a weight.
 fn Options.shown(self) -> List<Int> {
+  claim result.size == @show.size and every at, word in @show { word.to_int() == result[at] }
+
   @show.map(word => word.to_int() else panic("--show was checked"))
 }
 
@@ -90,19 +92,30 @@ spec fn was_told_to_replace(path: Path) -> Bool {
 }
 
 fn make_and_save(options: Options) {
-  // The sheets are headed with the number and the style that their puzzle was made from.
+  // The sheets are headed with the number and the style that their puzzle was made from, and
+  // --show only adds its weights to that puzzle.
   claim before save_sheets(made, number, style, _, _) {
     number.place == options.place and (style is :easy) == options.easy and match number.place {
-      none => maker.make(options.weights, style, options.hints, number.seed) returned made
-      some(place) =>
-        made == class_set.make(options.weights, style, options.hints, number.seed, place)[place - 1]
+      none => only_adds(
+        made,
+        maker.make(options.weights, style, options.hints, number.seed),
+        options.shown(),
+      )
+      some(place) => only_adds(
+        made,
+        class_set.make(options.weights, style, options.hints, number.seed, place)[place - 1],
+        options.shown(),
+      )
     }
   }
 
   claim before save_set(sheets, seed, style, _, _) {
     options.set_size is some(size)
       and (style is :easy) == options.easy
-      and sheets == class_set.make(options.weights, style, options.hints, seed, size)
+      and sheets.size == size
+      and every at, hinted in class_set.make(options.weights, style, options.hints, seed, size) {
+        only_adds(sheets[at], hinted, options.shown())
+      }
   }
 
   folder = options.folder()

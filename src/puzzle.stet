@@ -156,8 +156,30 @@ pub fn Puzzle.give_hints(edit self, count: Size, edit rng: Rng) {
   }
 }
 
+// Nothing differs but that each shown weight is revealed, in the pan where the answer has it.
+pub spec fn only_adds(after: Puzzle, before: Puzzle, shown: [Int]) -> Bool {
+  after.weights == before.weights
+    and after.mobile == before.mobile
+    and after.spacing == before.spacing
+    and after.answer == before.answer
+    and every pan, weight in before.answer {
+      after.clues[pan] == if shown.has(weight) { some(weight) } else { before.clues[pan] }
+    }
+}
+
 // The same puzzle with these weights revealed as well, or none if that would fill every pan.
 pub fn Puzzle.showing(self, shown: [Int]) -> Puzzle? {
+  claim if result is some(after) { only_adds(after, self, shown) }
+  claim (result is none)
+    == every pan, weight in @answer { shown.has(weight) or @clues[pan] is not none }
+
+  // A student keeps the help that they had, and gets the weights that were named and no others.
+  claim if result is some(after) {
+    every weight in @weights {
+      after.clues.has(weight) == (@clues.has(weight) or shown.has(weight))
+    }
+  }
+
   clues = List<Weight?>.filled_by(@answer.size, pan => {
     if shown.has(@answer[pan]) { some(@answer[pan]) } else { @clues[pan] }
   })
