@@ -1,7 +1,7 @@
 // A set's two files, which a browser prints with one sheet on each page.
 import markup
 import ./builder { Style }
-import ./puzzle { Puzzle, Question }
+import ./puzzle { Puzzle, Question, only_adds }
 import ./sheet { Number }
 
 pub fn puzzles(questions: [Question], seed: Int, style: Style) -> Text {
@@ -21,6 +21,35 @@ pub fn keys(sheets: [Puzzle], seed: Int, style: Style) -> Text {
     "Hang the Weights: Keys, {Number { seed }.caption(style)}",
     [sheet.marking_svg(sheets, seed, style)] + pages,
   )
+}
+
+pub proof fn showing_changes_no_keys(
+  after: [Puzzle],
+  before: [Puzzle],
+  shown: [Int],
+  seed: Int,
+  style: Style,
+) {
+  require after.size == before.size
+  require every at, made in before { only_adds(after[at], made, shown) }
+
+  claim if keys(after, seed, style) returns a and keys(before, seed, style) returns b { a == b }
+
+  sheet.showing_changes_no_marking(after, before, shown, seed, style)
+  prove every at in 0..before.size {
+    if sheet.key_svg(after[at], Number { seed, place: at + 1 }, style) returns a
+        and sheet.key_svg(before[at], Number { seed, place: at + 1 }, style) returns b {
+      a == b
+    }
+  } by {
+    sheet.showing_changes_no_key(
+      after[at],
+      before[at],
+      shown,
+      Number { seed, place: at + 1 },
+      style,
+    )
+  }
 }
 
 // No size of paper is named, so the printer's is used. Each section is as tall as a page, and its

@@ -2,9 +2,9 @@
 import markup
 import ./builder { Style }
 import ./layout
-import ./mobile { Weight }
+import ./mobile { Mobile, Weight }
 import ./picture { ink, paper }
-import ./puzzle { Puzzle, Question }
+import ./puzzle { Puzzle, Question, only_adds }
 import ./working { Working }
 
 const margin = 48
@@ -63,6 +63,25 @@ pub fn key_svg(made: Puzzle, number: Number, style: Style) -> Html {
   ])
 }
 
+// Students with different weights shown can share a key, alone or in a set.
+pub proof fn showing_changes_no_key(
+  after: Puzzle,
+  before: Puzzle,
+  shown: [Int],
+  number: Number,
+  style: Style,
+) {
+  require only_adds(after, before, shown)
+
+  claim if key_svg(after, number, style) returns a and key_svg(before, number, style) returns b {
+    a == b
+  }
+
+  claim if key_page(after, number, style) returns a and key_page(before, number, style) returns b {
+    a == b
+  }
+}
+
 // One page to mark a whole set from.
 pub fn marking_svg(sheets: [Puzzle], seed: Int, style: Style) -> Html {
   explanation = heading("Hang the Weights: Key", Number { seed }, style, [
@@ -71,6 +90,24 @@ pub fn marking_svg(sheets: [Puzzle], seed: Int, style: Style) -> Html {
   ])
 
   page([explanation, answer_table(sheets, seed)])
+}
+
+pub proof fn showing_changes_no_marking(
+  after: [Puzzle],
+  before: [Puzzle],
+  shown: [Int],
+  seed: Int,
+  style: Style,
+) {
+  require after.size == before.size
+  require every at, made in before { only_adds(after[at], made, shown) }
+
+  claim if marking_svg(after, seed, style) returns a
+      and marking_svg(before, seed, style) returns b {
+    a == b
+  }
+
+  prove if answer_rows(after) returns a and answer_rows(before) returns b { a == b }
 }
 
 fn page(blocks: [Block]) -> Html {
@@ -191,8 +228,7 @@ fn column_width(cells: [Text]) -> Int {
 fn answer_table(sheets: [Puzzle], seed: Int) -> Block {
   row_height = 24
   labels = List.filled_by(sheets.size, at => Number { seed, place: at + 1 }.label())
-  answers =
-    sheets.map(sheet => layout.pans_from_left(sheet.mobile).map(pan => "{sheet.answer[pan]}"))
+  answers = answer_rows(sheets)
   label_width = 36 + 10 * labels[labels.size - 1].size
   step = 20 + 9 * (answers[0].map(weight => weight.size).max() else panic("a mobile has pans"))
   width = label_width + answers[0].size * step + 12
@@ -215,4 +251,13 @@ fn answer_table(sheets: [Puzzle], seed: Int) -> Block {
   }
 
   Block { svg, width, height: sheets.size * row_height }
+}
+
+// Each sheet's weights, as their pans hang from left to right.
+fn answer_rows(sheets: [Puzzle]) -> List<List<Text>> {
+  sheets.map(sheet => answer_row(sheet.mobile, sheet.answer))
+}
+
+fn answer_row(mobile: Mobile, answer: [Weight]) -> List<Text> {
+  layout.pans_from_left(mobile).map(pan => "{answer[pan]}")
 }
