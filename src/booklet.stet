@@ -36,20 +36,6 @@ pub proof fn showing_changes_no_keys(
   claim if keys(after, seed, style) returns a and keys(before, seed, style) returns b { a == b }
 
   sheet.showing_changes_no_marking(after, before, shown, seed, style)
-  prove every at in 0..before.size {
-    if sheet.key_svg(after[at], Number { seed, place: at + 1 }, style) returns a
-        and sheet.key_svg(before[at], Number { seed, place: at + 1 }, style) returns b {
-      a == b
-    }
-  } by {
-    sheet.showing_changes_no_key(
-      after[at],
-      before[at],
-      shown,
-      Number { seed, place: at + 1 },
-      style,
-    )
-  }
 }
 
 // No size of paper is named, so the printer's is used. Each section is as tall as a page, and its
