@@ -8,6 +8,7 @@ the weights will balance. The key shows that placement, and the arithmetic at ea
     tmp/main 1 2 3 4 5 6 7                         # a random puzzle, saved in puzzles/
     tmp/main 1 2 5 10 20 50 --seed 12 --out week1  # week1/12-puzzle.svg and week1/12-key.svg
     tmp/main 1 2 3 4 5 6 7 8 --easy --hints 2
+    tmp/main 1 2 5 10 20 50 --show 50              # the 50 is already hung
     tmp/main 1 2 3 4 5 6 --set 30 --seed 12        # a different puzzle for each of 30 students
     tmp/main 1 2 3 4 5 6 --sheet 7 --seed 12       # the seventh of those again
 
@@ -16,6 +17,7 @@ the weights will balance. The key shows that placement, and the arithmetic at ea
 | `--seed N` | Makes puzzle number N, which is printed on both sheets. The same weights, number and `--easy` give the same mobile. Without it, a number is picked that's free in the folder. |
 | `--easy` | Hangs just two loads from each arm, so that a student can share out the total from the top down, with no guessing. Otherwise an arm has two or three. Both sheets say so, as in "No. 12 (easy)". |
 | `--hints N` | Reveals at least N weights. The mobile stays the same, so a class can share one key. Save each version in its own folder, since they share a number. |
+| `--show W` | Reveals the weight W, on top of whatever would be revealed without it, and on every sheet of a set. Repeat it for more, as in `--show 6 --show 2`. The mobile, the key and the heading stay the same, so save each version in its own folder. |
 | `--set N` | Makes a class set of 2 to 40 different puzzles, as two HTML files. |
 | `--sheet N` | Makes sheet N of a set by itself, as two SVG files. It needs `--seed`, and can't go with `--set`. |
 | `-o`, `--out FOLDER` | Saves there in place of puzzles/. |
@@ -25,9 +27,14 @@ Without `--replace`, no saved file is changed. A sheet that's already there, byt
 alone, and a missing one is saved, so a lost puzzle or key can be made again beside its partner. If
 either file holds anything else or can't be read, the run names it and saves nothing.
 
+`--show` has to be one of the weights, and has to leave a pan empty once the hints are counted too.
+If it would fill a puzzle, or any one sheet of a set, the run names that sheet, saves nothing and
+exits with 2. Ask for fewer hints, or show fewer weights.
+
 A puzzle sheet has all that it takes to make its key again: the weights, the number and whether it's
-easy. To save the key beside a puzzle that has hints, give `--hints` with the number that are crossed
-off. Easy sheets from before they were marked count as different, so remake those in another folder.
+easy. To save the key beside a puzzle that reveals weights, give `--show` for each that's crossed
+off. If it was made without `--show`, `--hints` with the number that are crossed off works too. Easy
+sheets from before they were marked count as different, so remake those in another folder.
 
 Five to twelve small weights suit a printed page. With fewer than about eight, different numbers
 often give the same mobile, or its mirror image. The weights can add up to 1,000,000, and the most
@@ -53,18 +60,21 @@ four allow 15, and five to twenty allow 40. A set of 40 takes under a second wit
 weights, and about 12 seconds with twenty very heavy ones.
 
 A sheet depends only on the weights, the number, `--easy` and its place. So for a late student, or
-one who needs `--hints`, `--sheet 7 --seed 12` saves 12-7-puzzle.svg and 12-7-key.svg just as they
-are in the set, whether or not that was saved. A set's two files are a pair, and so are a sheet's.
-Each pair is saved by the rules above, whatever other files have its number, and a larger set counts
-as different. Without `--seed`, a set gets a number that no set or sheet of one has in the folder.
+one who needs `--hints` or `--show`, `--sheet 7 --seed 12` saves 12-7-puzzle.svg and 12-7-key.svg
+just as they are in the set with the same options, whether or not that was saved. A set's two files
+are a pair, and so are a sheet's. Each pair is saved by the rules above, whatever other files have
+its number, and a larger set counts as different. Without `--seed`, a set gets a number that no set
+or sheet of one has in the folder.
 
 ## How sure it is
 
 **Proved,** for every puzzle that gets made, alone or in a set:
 - No placement but the key's uses each weight once, keeps the revealed weights and balances every
   arm. The solver can't overlook one.
-- At least one pan is left empty. Just as many weights are revealed as you ask for, or more if the
-  solver gave up on the mobile.
+- At least one pan is left empty. Before `--show`, just as many weights are revealed as `--hints`
+  asks for, or more if the solver gave up on the mobile.
+- `--show` adds the weights that it names and no others, each in the pan where the answer has it. It
+  changes no mobile, and not a byte of a key or of a set's file of keys.
 - The puzzle's file is drawn from its number, whether it's easy, the sorted weights, the mobile and
   the revealed weights, and so is a set's file of puzzles. The code that draws them is never given an
   answer.
@@ -77,7 +87,7 @@ as different. Without `--seed`, a set gets a number that no set or sheet of one 
 - With `--easy`, no arm has three hooks. Without it, and with five or more weights, every sheet has
   one that does.
 - A sheet has the same mobile and answer whatever the size of the set and the number of hints. With
-  the same hints it reveals the same weights, and `--sheet` makes that very puzzle.
+  the same hints and `--show` it reveals the same weights, and `--sheet` makes that very puzzle.
 
 **Checked on every run,** with a proof that no puzzle gets past the checks:
 - There's one pan for each weight, and the key uses each weight exactly once.
@@ -105,6 +115,7 @@ as different. Without `--seed`, a set gets a number that no set or sheet of one 
 - That each sheet prints on one page, as large as fits. test/print_sets.py measures that in
   Chromium's PDFs, and is skipped if there's no Chromium. No other browser has been tried.
 - That the options are passed on, that a missing sheet does get saved, and what a refusal says.
+- That `--show` refuses anything but a weight, and that its refusals exit with 2 and save nothing.
 - That two runs at once can't pick the same number, that just one saves if they're given the same,
   and that a crash, a failing disk or a second run never leaves a puzzle beside the wrong key.
 
