@@ -68,40 +68,44 @@ or sheet of one has in the folder.
 
 ## How sure it is
 
+The proofs are about the puzzle that the program works out, and about when it may change a file.
+Reading your options, naming the files and drawing the sheets are only tested.
+
 **Proved,** for every puzzle that gets made, alone or in a set:
-- No placement but the key's uses each weight once, keeps the revealed weights and balances every
-  arm. The solver can't overlook one.
-- At least one pan is left empty. Before `--show`, just as many weights are revealed as `--hints`
-  asks for, or more if the solver gave up on the mobile.
-- `--show` adds the weights that it names and no others, each in the pan where the answer has it. It
-  changes no mobile, and not a byte of a key or of a set's file of keys.
-- The puzzle's file is drawn from its number, whether it's easy, the sorted weights, the mobile and
-  the revealed weights, and so is a set's file of puzzles. The code that draws them is never given an
-  answer.
-- It only removes or saves over a file if you give `--replace`, and then only the run's own two in
-  that folder. Otherwise it only saves under a name that it has found to be free, and only
-  once it has found each of the two files to be missing or to hold just the sheet that belongs there.
+- Only one placement uses each weight once, keeps the revealed weights and balances every arm.
+- At least one pan is left empty.
+- `--hints N` reveals exactly N weights, or more if the solver gave up on the mobile.
+- `--show` adds the weights that it names and no others, each in its right pan. It changes no
+  mobile, and not a byte of a key or of a set's file of keys.
+- The code that draws a puzzle sheet is never given the answer. It gets just the number, whether
+  it's easy, the weights from the lightest up, the empty mobile and the revealed weights.
+- Without `--replace`, no file is removed or saved over. Nothing is saved unless each of the run's
+  two files is missing, or already holds just what the run would save.
+- With `--replace`, only those two files are removed or saved over. If such a run fails, the old
+  puzzle may be gone with no new one in its place.
 
 **Proved,** for every set that gets made:
-- It has as many sheets as you asked for, all with your weights, and no two group them alike.
+- It has as many puzzles as you asked for, all with your weights, and no two group them alike.
 - With `--easy`, no arm has three hooks. Without it, and with five or more weights, every sheet has
   one that does.
 - A sheet has the same mobile and answer whatever the size of the set and the number of hints. With
-  the same hints and `--show` it reveals the same weights, and `--sheet` makes that very puzzle.
+  the same `--hints` and `--show` it reveals the same weights, and `--sheet` makes that very puzzle.
 
-**Checked on every run,** with a proof that no puzzle gets past the checks:
-- There's one pan for each weight, and the key uses each weight exactly once.
+**Checked on every run.** It's proved that a puzzle that breaks one of these is never saved:
+- There's one pan for each weight, and the answer uses each weight exactly once.
 - Every arm balances exactly, counting everything below it.
 - Every arm has two or three hooks, none at its pivot, and each load hangs below its arm.
-- In each row, the rods, strings and pans keep their distance. Working out the room that each takes
-  up is proved too, but in rows and units of length, and not in pixels.
+- No two rods, strings or pans take up the same place. That they're drawn small enough not to touch
+  is only tested.
 
 **Only tested:**
-- That a mobile is always found and passes those checks, that the solver doesn't give up on
-  classroom puzzles, and that `--hints` leaves a single puzzle's mobile and answer the same.
-- That the weights always fill their set, that its mobiles are compact, and that a number gives the
-  same puzzle as it did in earlier versions of the program.
-- All that's drawn. test/read_sheets.py rebuilds about 90 mobiles from their saved SVG alone. It
+- That a mobile is always found and passes those checks, that it branches, and that the solver
+  doesn't give up on classroom puzzles.
+- For a single puzzle, that `--hints` leaves the mobile and answer the same, and that `--easy` gives
+  every arm two hooks.
+- That enough different mobiles are always found for a set, that they're compact, and that a number
+  gives the same puzzle as it did in earlier versions of the program.
+- All that's drawn. test/read_sheets.py rebuilds about 100 mobiles from their saved SVG alone. It
   measures every shape, to see that nothing collides or leaves the page, that the arms are to one
   scale, and that pivots and dots are in place. It estimates text from Helvetica's widths.
 - That the puzzle sheet shows the revealed weights and no stray writing, that the key shows the same
@@ -110,11 +114,12 @@ or sheet of one has in the folder.
 - That the headings are right and keep clear of the title, and that what's printed on a puzzle makes
   its key again, byte for byte. That script checks these too.
 - That a set's files show its sheets in order, that the page to mark from agrees with the keys, and
-  that nothing is hidden around the puzzles. test/read_sets.py checks these on 17 sets, and puts each
+  that nothing is hidden around the puzzles. test/read_sets.py checks these on 19 sets, and puts each
   sheet through the checks above.
-- That each sheet prints on one page, as large as fits. test/print_sets.py measures that in
+- That each sheet of a set prints on one page, as large as fits. test/print_sets.py measures that in
   Chromium's PDFs, and is skipped if there's no Chromium. No other browser has been tried.
-- That the options are passed on, that a missing sheet does get saved, and what a refusal says.
+- That the options are passed on, that each puzzle, sheet and set has file names of its own, that a
+  missing sheet does get saved, and what a refusal says.
 - That `--show` refuses anything but a weight, and that its refusals exit with 2 and save nothing.
 - That two runs at once can't pick the same number, that just one saves if they're given the same,
   and that a crash, a failing disk or a second run never leaves a puzzle beside the wrong key.
