@@ -1,4 +1,5 @@
 // These tests run the real main on a simulated machine.
+import file_details
 import sim
 import system { FakeDisk }
 import tasks
@@ -425,6 +426,59 @@ test "a folder that can't be made is reported" with scenarios {
     expect outcome.exit_code == 1 and outcome.stdout == "" and outcome.stderr.contains("taken")
   })
 }
+
+test "--replace replaces a puzzle and a key that are read-only" with scenarios {
+  with_tool(() => {
+    expect run_command("1 2 3 4 5 6 --seed 12").exit_code == 0
+    file_details.chmod("puzzles/12-puzzle.svg", 0o444)
+    file_details.chmod("puzzles/12-key.svg", 0o444)
+    expect run_command("1 2 3 4 5 6 --seed 12 --hints 2")
+      == refused("puzzles/12-puzzle.svg differs from what this run would save")
+    expect run_command("1 2 3 4 5 6 --seed 12 --hints 2 --replace").exit_code == 0
+    expect run_command("1 2 3 4 5 6 --seed 12 --hints 2").exit_code == 0
+  })
+}
+
+test "a folder with either name stops a run, and --replace isn't advised" with scenarios {
+  (options, file, folder) = each(
+    ("", "puzzles/12-puzzle.svg", "puzzles/12-key.svg"),
+    (" --set 5 --out week3", "week3/12-set-puzzles.html", "week3/12-set-keys.html"),
+    (" --sheet 7", "puzzles/12-7-key.svg", "puzzles/12-7-puzzle.svg"),
+  )
+
+  differs = "differs from what this run would save"
+  with_tool(() => {
+    write_file(file, "last week's\n")
+    write_file("{folder}/notes.txt", "my notes\n")
+    expect run_command("1 2 3 4 5 6 --seed 12{options} --replace")
+      == blocked("{folder} is a folder")
+
+    var obstacles: List<Text> = ["{file} {differs}", "{folder} is a folder"]
+    if file.contains("key") { obstacles.reverse() }
+    expect run_command("1 2 3 4 5 6 --seed 12{options}") == blocked(obstacles.join("; "))
+    expect read_file(file) == "last week's\n" and read_file("{folder}/notes.txt") == "my notes\n"
+  })
+}
+
+fn blocked(obstacles: Str) -> CommandResult {
+  advice = "Nothing was changed. Use another number or another folder."
+  CommandResult { exit_code: 1, stderr: "hang-the-weights: {obstacles}. {advice}\n" }
+}
+
+test "a full disk that stops --replace says that the puzzle is gone" with scenarios {
+  with_tool(() => {
+    earlier = save_and_read("1 2 --seed 7")
+    scenarios.main_host().edit_disk(disk => { disk.free_bytes = 0 })
+    expect run_command("1 2 3 --seed 7 --replace") == CommandResult {
+      exit_code: 1,
+      stderr: "hang-the-weights: puzzles/7-key.svg: the disk is full. {gone}\n",
+    }
+
+    expect read_sheets() == (none, earlier.1)
+  })
+}
+
+const gone = "The old puzzle is gone, if there was one."
 
 test "no set's puzzles are left without their own keys" with scenarios {
   with_tool(() => {
