@@ -480,6 +480,137 @@ test "a full disk that stops --replace says that the puzzle is gone" with scenar
 
 const gone = "The old puzzle is gone, if there was one."
 
+// What may have a sheet's name when --replace comes to it.
+type Occupant =
+  | nobody
+  | file
+  | read_only
+  | unreadable
+  | write_only
+  | pipe
+  | link_within
+  | link_out
+  | link_to_partner
+  | link_to_folder
+  | broken_link
+  | empty_folder
+
+fn Occupant.put(self, at: Path, partner: Path) {
+  if self is :file | :read_only | :unreadable | :write_only { io.save(at, "an earlier sheet") }
+  match self {
+    :nobody | :file => {}
+    :read_only => file_details.chmod(at, 0o444)
+    :unreadable => file_details.chmod(at, 0)
+    :write_only => file_details.chmod(at, 0o200)
+    :pipe => file_details.make_pipe(at, 0o644)
+    :link_within => file_details.make_symlink("shared", at)
+    :link_out => file_details.make_symlink("../class/shared", at)
+    :link_to_partner => file_details.make_symlink(partner, at)
+    :link_to_folder => file_details.make_symlink("older", at)
+    :broken_link => file_details.make_symlink("nowhere", at)
+    :empty_folder => io.make_folders(at)
+  }
+}
+
+fn occupy(at_puzzle: Occupant, at_key: Occupant) {
+  io.make_folders("puzzles/older")
+  io.make_folders("class")
+  io.save("class/shared", "a key")
+  io.save("puzzles/shared", "a key")
+  at_puzzle.put("puzzles/7-puzzle.svg", partner: "7-key.svg")
+  at_key.put("puzzles/7-key.svg", partner: "7-puzzle.svg")
+}
+
+// Replaces number 7, and returns what the run says if it fails.
+fn replace_seven() -> Text? {
+  options = Options {
+    weights: [1, 2],
+    seed: 7,
+    show: [],
+    easy: false,
+    set_size: none,
+    place: none,
+    out: none,
+    replace: true,
+  }
+
+  make_and_save(options) catch e { return "{e}" }
+  none
+}
+
+data Entry { name: Text, kind: system.FileKind, inode: Int, mode: Int, contents: List<u8>? }
+
+// All that's in the working folder and below it.
+fn everything(files: Map<Text, List<u8>>) -> List<Entry> {
+  io.walk(".", _ => true).map(found => Entry {
+    name: found.name,
+    kind: found.stat.kind,
+    inode: found.stat.inode,
+    mode: (file_details.metadata(found.path, follow: false) else panic("it was listed")).mode,
+    contents: files.get(found.name),
+  })
+}
+
+fn apart_from_seven(entries: [Entry]) -> List<Entry> {
+  entries.filter(entry => not entry.name.starts_with("puzzles/7-"))
+}
+
+test "--replace saves both sheets over anything but a folder, and touches nothing else"
+    with Fs, Disk, FileInfo, FileControl = FakeDisk.new() {
+  (at_puzzle, at_key) = (each(Occupant.all), each(Occupant.all))
+  occupy(at_puzzle, at_key)
+  before = everything(Fs.files)
+  failure = replace_seven()
+
+  if at_puzzle is :empty_folder or at_key is :empty_folder {
+    message = failure else panic("a folder was replaced")
+    expect message.contains("7-puzzle.svg is a folder") == (at_puzzle is :empty_folder)
+    expect message.contains("7-key.svg is a folder") == (at_key is :empty_folder)
+    expect not message.contains("--replace") and everything(Fs.files) == before
+  } else {
+    expect failure is none and apart_from_seven(everything(Fs.files)) == apart_from_seven(before)
+
+    // A Folder follows no link.
+    (folder, made) = (io.Folder.open_to_read("puzzles"), maker.make([1, 2], :mixed, 0, 7))
+    expect folder.read_text("7-puzzle.svg")
+      == sheet.puzzle_page(made.question(), Number { seed: 7 }, :mixed)
+    expect folder.read_text("7-key.svg") == sheet.key_page(made, Number { seed: 7 }, :mixed)
+  }
+}
+
+test "a key that's replaced is as private as it was, and its owner can use it"
+    with Fs, Disk, FileInfo, FileControl = FakeDisk.new() {
+  (before, after) = each((0o600, 0o600), (0o640, 0o640), (0o400, 0o600), (0o444, 0o644), (0, 0o600))
+  occupy(:file, :file)
+  file_details.chmod("puzzles/7-key.svg", before)
+  expect replace_seven() is none
+  expect file_details.metadata("puzzles/7-key.svg", follow: false)?.mode == after
+}
+
+test "wherever the disk fails, --replace has changed nothing or says that the puzzle is gone"
+    with Fs, Disk, FileInfo, FileControl = FakeDisk.new() {
+  at_key = each(Occupant.nobody, Occupant.file, Occupant.read_only, Occupant.link_within)
+  occupy(each(Occupant.nobody, Occupant.file), at_key)
+  before = everything(Fs.files)
+
+  // One call fails, or every call from then on does.
+  stays_broken = each(false, true)
+  most_calls = 100
+  Fs.failing_calls = [each(0..=most_calls)] + List.filled(if stays_broken { 99 } else { 0 }, 0)
+  is_last = Fs.failing_calls[0] == most_calls
+  failure = replace_seven()
+  Fs.failing_calls = []
+
+  // A save that fails may not be able to remove its hidden draft.
+  after = everything(Fs.files).filter(entry => not entry.name.starts_with("puzzles/."))
+  expect apart_from_seven(after) == apart_from_seven(before)
+  if failure is some(message) {
+    expect not is_last  // Otherwise the run has later calls, which were never made to fail.
+    expect after == before or message.contains(gone)
+    if not stays_broken { expect after != before or not message.contains(gone) }
+  }
+}
+
 test "no set's puzzles are left without their own keys" with scenarios {
   with_tool(() => {
     write_file("puzzles/7-set-puzzles.html", "earlier puzzles")
@@ -565,6 +696,9 @@ test "a crash or a failing disk never leaves a puzzle beside the wrong key" with
         or saved == (none, earlier.1)
         or saved == (none, later.1)
     }
+
+    // A run that's killed says nothing.
+    if outcome.stderr != "" { expect saved == earlier or outcome.stderr.contains(gone) }
   })
 }
 

@@ -29,6 +29,14 @@ for seed in 1 2 3; do
 done
 [ "$(echo $(ls -A odd))" = "1-key.svg 2-key.svg 3-key.svg" ]
 
+# A run that can't print what it replaced has failed, so it says what became of the puzzle.
+if [ -w /dev/full ]; then
+  status=0
+  "$PROGRAM" 1 2 3 --seed 3 --replace > /dev/full 2> message || status=$?
+  [ $status = 1 ]
+  grep -q "puzzle is gone" message
+fi
+
 # Of several runs at once with one number, just one saves, and both sheets are its own.
 for last in 4 5 6 7 8 9; do
   ("$PROGRAM" 1 2 3 $last --seed 1 --out race && echo $last >> winners) &
