@@ -25,6 +25,8 @@
     set.
 15. A weight that's shown is in the pan where the key has it.
 16. `--show` changes no mobile and no key.
+17. A `--replace` that reports a failure has either changed nothing or says that my puzzle is gone.
+18. Replacing a link never changes the file that it leads to.
 
 ## Other rules
 - A mobile with two placements is changed. The puzzle is the best-looking one that fits the page
@@ -49,8 +51,14 @@
   found out once the folder has been made.
 - `--sheet` with `--show` is only refused if that sheet would be full, whatever the others would be.
 - The key is saved first, so a run that fails may leave a key with no puzzle. With `--replace`, the
-  earlier puzzle is removed before that, and the key that's left may be the old one or the new.
-- A folder, a pipe or a broken link with a sheet's name counts as a file that can't be read.
+  earlier puzzle is removed before that, and the key that's left may be the old one or the new. If the
+  key was a link or a pipe, there may be none.
+- A `--replace` that fails after any change says "The old puzzle is gone, if there was one", and exits
+  with 1. So does one that saves both files, and then can't print their names.
+- A key that's replaced keeps its permissions, except that one that I couldn't read or write becomes
+  mine to read and write. A puzzle, or a file in place of a link, gets those of any new file.
+- A pipe or a broken link with a sheet's name counts as a file that can't be read. A link to a folder
+  counts as a link, so `--replace` replaces it.
 - Runs that save in one folder take turns.
 - A puzzle's key is the other file of its pair. So 12, 12-7 and the set 12 can share a folder though
   they have different weights, and `--replace` on one of them leaves the others alone.

@@ -27,6 +27,12 @@ Without `--replace`, no saved file is changed. A sheet that's already there, byt
 alone, and a missing one is saved, so a lost puzzle or key can be made again beside its partner. If
 either file holds anything else or can't be read, the run names it and saves nothing.
 
+`--replace` replaces either file even if it's read-only, unreadable or a symbolic link. The link
+itself is replaced, and what it leads to is left alone. It never replaces a folder: if one has either
+name, the run names it and changes nothing. The old puzzle is removed first, so that it's never left
+beside the new key. If something such as a full disk then stops the run, it says that the puzzle is
+gone.
+
 `--show` has to be one of the weights, and has to leave a pan empty once the hints are counted too.
 If it would fill a puzzle, or any one sheet of a set, the run names that sheet, saves nothing and
 exits with 2. Ask for fewer hints, or show fewer weights.
@@ -81,8 +87,9 @@ Reading your options, naming the files and drawing the sheets are only tested.
   it's easy, the weights from the lightest up, the empty mobile and the revealed weights.
 - Without `--replace`, no file is removed or saved over. Nothing is saved unless each of the run's
   two files is missing, or already holds just what the run would save.
-- With `--replace`, only those two files are removed or saved over. If such a run fails, the old
-  puzzle may be gone with no new one in its place.
+- With `--replace`, only those two files are removed or saved over, and a name is only saved to once
+  it has been cleared or seen not to be a link. If such a run fails, the old puzzle may be gone with
+  no new one in its place.
 
 **Proved,** for every set that gets made:
 - It has as many puzzles as you asked for, all with your weights, and no two group them alike.
@@ -120,6 +127,9 @@ Reading your options, naming the files and drawing the sheets are only tested.
   Chromium's PDFs, and is skipped if there's no Chromium. No other browser has been tried.
 - That the options are passed on, that each puzzle, sheet and set has file names of its own, that a
   missing sheet does get saved, and what a refusal says.
+- That `--replace` gets past read-only files, unreadable files and links, and stops at a folder. That
+  if it fails, it has changed nothing or says that the puzzle is gone. The tests fail each of its file
+  operations in turn.
 - That `--show` refuses anything but a weight, and that its refusals exit with 2 and save nothing.
 - That two runs at once can't pick the same number, that just one saves if they're given the same,
   and that a crash, a failing disk or a second run never leaves a puzzle beside the wrong key.

@@ -1,5 +1,6 @@
 // The command, which reads the options and saves the sheets. No other module uses a port.
 import cli
+import file_details
 import io
 import system
 import ./booklet
@@ -63,6 +64,8 @@ fn main() -> u8 {
   // A file is only ever removed or replaced if the command line gave --replace and its number.
   claim before io.remove(path, _) { was_told_to_replace(path) }
   claim before io.save(path, _, _) { was_told_to_replace(path) }
+  claim before io.save_private(path, _) { was_told_to_replace(path) }
+  claim before file_details.chmod(path, _) { was_told_to_replace(path) }
 
   // Any other save is under a name that was found to be free, and fails if it's been taken since.
   claim before io.save_new(path, _, _) { io.exists(path) returned false }
@@ -142,10 +145,9 @@ fn make_and_save_one(options: Options, seed: Int, folder: Path) {
   save_sheets(made, number, style, folder, options.replace)
 
   arms = made.mobile.hook_counts().size.with_noun("arm", "arms")
-  Console.print(
+  summary =
     "No. {number.label()}: {made.weights.size} weights on {arms}, with {made.clue_count()} revealed"
-  )
-  Console.print("{puzzle_file(folder, number)}\n{key_file(folder, number)}")
+  announce("{summary}\n{puzzle_file(folder, number)}\n{key_file(folder, number)}", options.replace)
 }
 
 fn make_and_save_set(options: Options, size: Int, seed: Int, folder: Path) {
@@ -157,8 +159,15 @@ fn make_and_save_set(options: Options, size: Int, seed: Int, folder: Path) {
 
   save_set(sheets, seed, options.style(), folder, options.replace)
 
-  Console.print("No. {seed}: a set of {size} puzzles with {options.weights.size} weights")
-  Console.print("{set_puzzles_file(folder, seed)}\n{set_keys_file(folder, seed)}")
+  summary = "No. {seed}: a set of {size} puzzles with {options.weights.size} weights"
+  files = "{set_puzzles_file(folder, seed)}\n{set_keys_file(folder, seed)}"
+  announce("{summary}\n{files}", options.replace)
+}
+
+// Losing this output fails the run too, and by then --replace has done its work.
+fn announce(lines: Str, has_replaced: Bool) {
+  if not has_replaced { return Console.print(lines) }
+  io.write_stdout("{lines}\n") catch e { fail PuzzleGone { cause: e } }
 }
 
 // Whether a pan is left depends on which weights the hints took, so Options can't check it.
@@ -246,22 +255,28 @@ fn questions(sheets: [Puzzle]) -> List<Question> { sheets.map(made => made.quest
 fn save_pair(puzzle: Printout, key: Printout, replace: Bool) {
   claim before io.save(path, contents, _) { belongs_in(path, contents, puzzle, key) }
   claim before io.save_new(path, contents, _) { belongs_in(path, contents, puzzle, key) }
+  claim before io.save_private(path, contents) { belongs_in(path, contents, puzzle, key) }
 
   // A new file never gets the wrong partner.
   claim before io.save_new(_, _, _) {
     is_free_or_holds(puzzle.file, puzzle.text) and is_free_or_holds(key.file, key.text)
   }
 
-  claim never uses files except [io.remove, io.save, save_missing]
+  // Nothing is written through a link.
+  claim before io.save(path, _, _) { has_no_link(path) }
+  claim before io.save_private(path, _) { has_no_link(path) }
+  claim before file_details.chmod(path, _) { has_no_link(path) }
 
-  if replace {
-    // An earlier puzzle with this number goes first, so that it's never left beside the new key.
-    io.remove(puzzle.file)
-    io.save(key.file, key.text)
-    io.save(puzzle.file, puzzle.text)
-  } else {
-    save_missing(puzzle, key)
-  }
+  claim never uses files except [
+    files.read,
+    io.remove,
+    io.save,
+    io.save_private,
+    file_details.chmod,
+    save_missing,
+  ]
+
+  if replace { replace_both(puzzle, key) } else { save_missing(puzzle, key) }
 }
 
 spec fn belongs_in(path: Path, contents: [u8], puzzle: Printout, key: Printout) -> Bool {
@@ -274,14 +289,67 @@ spec fn is_free_or_holds(file: Path, page: Str) -> Bool {
     or any io.read(path, _) returned saved { path == file and saved == page.bytes }
 }
 
+spec fn has_no_link(file: Path) -> Bool {
+  io.remove(file) returned _ or any file_details.metadata(path, follow) returned found {
+    path == file and not follow and (found is not some(it_is) or it_is.kind is not :link)
+  }
+}
+
+// Saves both files in place of whatever has their names, unless that's a folder.
+fn replace_both(puzzle: Printout, key: Printout) {
+  before = stat_both(puzzle, key)
+  refuse_obstacles([(puzzle, before.0), (key, before.1)].filter_map(((wanted, stat)) => {
+    if stat?.kind == :folder { some(Found.folder(wanted.file.display())) } else { none }
+  }))
+
+  {
+    // An earlier puzzle with this number goes first, so that it's never left beside the new key.
+    io.remove(puzzle.file)
+    save_over(key)
+    io.save(puzzle.file, puzzle.text)
+  } catch e {
+    // A call that fails may still have done its work, so this goes by what's there now.
+    is_untouched = (stat_both(puzzle, key) == before) catch _ { false }
+    if is_untouched { fail e }
+    fail PuzzleGone { cause: e }
+  }
+}
+
+fn stat_both(puzzle: Printout, key: Printout) -> (io.Stat?, io.Stat?) {
+  (io.stat_no_follow(puzzle.file), io.stat_no_follow(key.file))
+}
+
+// An earlier file stays until the new one is ready, and passes on who else may read it.
+fn save_over(wanted: Printout) {
+  if file_details.metadata(wanted.file, follow: false) is some(earlier) and earlier.kind is :file {
+    {
+      _ = io.open(wanted.file)  // A plain save would leave an unreadable file unreadable.
+      io.save(wanted.file, wanted.text)
+    } catch io.Error { reason: :denied, .. } {
+      io.save_private(wanted.file, wanted.text)
+      file_details.chmod(wanted.file, (earlier.mode & 0o066) | 0o600)
+    }
+  } else {
+    io.remove(wanted.file)  // It may be a link or a pipe.
+    io.save(wanted.file, wanted.text)
+  }
+}
+
+// A run with --replace failed after it had changed something.
+type PuzzleGone { cause: io.Error }
+
+PuzzleGone is Shown {
+  fn text(self) -> LogLine {
+    "{system.unquoted_line(@cause.unquoted())}. The old puzzle is gone, if there was one."
+  }
+}
+
 // Saves whichever of the two files is missing, unless something else has either name.
 fn save_missing(puzzle: Printout, key: Printout) {
-  claim never uses files except [io.exists, io.read, io.sync_parent, io.save_new]
+  claim never uses files except [files.read, io.sync_parent, io.save_new]
 
   (at_puzzle, at_key) = (look_for(puzzle), look_for(key))
-  if at_puzzle is :obstacle(_) or at_key is :obstacle(_) {
-    fail Refusal { obstacles: [at_puzzle, at_key].filter_map(found => found.message()) }
-  }
+  refuse_obstacles([at_puzzle, at_key])
 
   // A run that was killed may not have synced the folder, and a power cut could then bring back an
   // earlier sheet beside the new one.
@@ -290,17 +358,34 @@ fn save_missing(puzzle: Printout, key: Printout) {
   if at_puzzle is :nothing { io.save_new(puzzle.file, puzzle.text) }
 }
 
-// What a sheet's file holds. An obstacle has a message, which names the file.
-type Found = nothing | same_sheet | obstacle(Text)
+// What has a sheet's name.
+type Found =
+  | nothing
+  | same_sheet
+  | obstacle(message: Text)  // Something that --replace would replace. The message names it.
+  | folder(path: Text)
 
 fn Found.message(self) -> Text? {
-  if self is :obstacle(message) { message } else { none }
+  match self {
+    :nothing | :same_sheet => none
+    :obstacle(message) => message
+    :folder(path) => "{path} is a folder"
+  }
+}
+
+fn refuse_obstacles(found: [Found]) {
+  if found.all(each => each is :nothing | :same_sheet) { return }
+  fail Refusal {
+    obstacles: found.filter_map(each => each.message()),
+    can_replace: not found.any(each => each is :folder(_)),
+  }
 }
 
 fn look_for(wanted: Printout) -> Found {
   {
     // A broken link exists, though reading it finds nothing.
     if not io.exists(wanted.file) { return :nothing }
+    if io.stat_no_follow(wanted.file)?.kind == :folder { return :folder(wanted.file.display()) }
     if io.read(wanted.file, max_bytes: wanted.text.size) == wanted.text.bytes { return :same_sheet }
   } catch e {
     if e.reason is not :too_large { return :obstacle("can't read {e.unquoted()}") }
@@ -309,11 +394,15 @@ fn look_for(wanted: Printout) -> Found {
   :obstacle("{wanted.file} differs from what this run would save")
 }
 
-type Refusal { obstacles: List<Text> }
+type Refusal { obstacles: List<Text>, can_replace: Bool }
 
 Refusal is Shown {
   fn text(self) -> LogLine {
     obstacles = system.unquoted_line(@obstacles.join("; "))
-    "{obstacles}. Nothing was changed. Use another number, another folder or --replace."
+    if @can_replace {
+      "{obstacles}. Nothing was changed. Use another number, another folder or --replace."
+    } else {
+      "{obstacles}. Nothing was changed. Use another number or another folder."
+    }
   }
 }

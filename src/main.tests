@@ -156,7 +156,7 @@ test "whatever the two files hold, either both sheets end up saved or nothing is
     save_missing(puzzle, key)
     expect io.read_text(puzzle.file) == puzzle.text and io.read_text(key.file) == key.text
   } else {
-    expect save_missing(puzzle, key) fails Refusal { obstacles }
+    expect save_missing(puzzle, key) fails Refusal { obstacles, can_replace: true }
     expect Fs.files == files and Fs.changes_tried == changes
   }
 }
@@ -534,7 +534,10 @@ fn replace_seven() -> Text? {
     replace: true,
   }
 
-  make_and_save(options) catch e { return "{e}" }
+  with Stdout = system.FakeStdout.new() {
+    make_and_save(options) catch e { return "{e}" }
+  }
+
   none
 }
 
@@ -614,8 +617,10 @@ test "wherever the disk fails, --replace has changed nothing or says that the pu
 test "no set's puzzles are left without their own keys" with scenarios {
   with_tool(() => {
     write_file("puzzles/7-set-puzzles.html", "earlier puzzles")
-    write_file("puzzles/7-set-keys.html/in-the-way", "")
-    expect run_command("1 2 3 --set 2 --seed 7 --replace").exit_code == 1
+    write_file("puzzles/7-set-keys.html", "their keys")
+    scenarios.main_host().edit_disk(disk => { disk.free_bytes = 0 })
+    outcome = run_command("1 2 3 --set 2 --seed 7 --replace")
+    expect outcome.exit_code == 1 and outcome.stderr.contains(gone)
     expect read_file("puzzles/7-set-puzzles.html") is none
   })
 }
@@ -623,7 +628,7 @@ test "no set's puzzles are left without their own keys" with scenarios {
 test "no puzzle is left without its own key" with scenarios {
   with_tool(() => {
     write_file("puzzles/7-puzzle.svg", "an earlier puzzle")
-    write_file("puzzles/7-key.svg/in-the-way", "")
+    scenarios.main_host().edit_disk(disk => { disk.free_bytes = 0 })
     expect run_command("1 2 3 --seed 7 --replace").exit_code == 1
     expect read_file("puzzles/7-puzzle.svg") is none
   })
