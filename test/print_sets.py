@@ -128,5 +128,7 @@ try:
         summary = subprocess.check_output([os.environ["PROGRAM"], *map(str, arguments)], text=True)
         for path in summary.splitlines()[1:]:
             check_printing(browser, path)
+
+    assert "* Two pans" in pathlib.Path(path).read_text(encoding="utf-8"), "no 40 rows had a star"
 finally:
     browser.close()

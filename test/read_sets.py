@@ -1,5 +1,6 @@
 #!/usr/bin/env python3
 """Runs $PROGRAM with --set, holds each sheet to read_sheets.py's rules, and checks a set's own."""
+import itertools
 import os
 import pathlib
 import random
@@ -9,6 +10,8 @@ import subprocess
 import ink
 import read_sheets
 from read_sheets import one_to
+
+STAR_NOTE = "* Two pans are almost in line. Mark this sheet from its full key."
 
 # What's around the pictures in every puzzles' file, apart from the title.
 frames = set()
@@ -44,11 +47,22 @@ def groups(load):
     return [frozenset().union(*own)] + sum(below, [])
 
 
+def could_mislead(listed):
+    """A pan is listed before a higher one whose middle is under half a pan's width to its right."""
+    for first, later in itertools.combinations((pan.pan_box for pan in listed), 2):
+        across = later.middle()[0] - first.middle()[0]
+        if later.bottom < first.bottom and round(across - (first.right - first.left) / 2, 6) < 0:
+            return True
+    return False
+
+
 def check_marking_page(page, caption, expected_rows):
     read_sheets.check_page(page)
     read_sheets.check_heading(page, caption)
     rows = page.of_class("answers")
     assert [[cell.text for cell in row.children[1:]] for row in rows] == expected_rows
+    notes = [each.text for each in page.walk() if each.text.startswith("*")]
+    assert notes == [STAR_NOTE] * any(row[0].endswith("*") for row in expected_rows)
     assert all(a.box.bottom <= b.box.top for a, b in zip(rows, rows[1:])), "two rows overlap"
     for row in rows:
         background, *cells = row.children
@@ -57,11 +71,11 @@ def check_marking_page(page, caption, expected_rows):
             assert a.box.right + read_sheets.MIN_VISIBLE < b.box.left, "two numbers run together"
 
 
-ties = 0
+ties = stars = 0
 
 
 def check(weights, size, seed, is_easy=False, hints=0, shown=()):
-    global ties
+    global ties, stars
     print("checking", weights, size, seed, is_easy, hints, shown)
     options = [*weights, "--seed", seed, "--hints", hints, "--replace"] + ["--easy"] * is_easy
     summary, *paths = run(*options, "--set", size)
@@ -94,7 +108,9 @@ def check(weights, size, seed, is_easy=False, hints=0, shown=()):
 
         pans.sort(key=lambda pan: (round(pan.x, 6), pan.y))
         ties += len(pans) - len({pan.x for pan in pans})
-        rows.append([f"{seed}-{place}", *(str(pan.weight) for pan in pans)])
+        star = "*" if could_mislead(pans) else ""
+        stars += bool(star)
+        rows.append([f"{seed}-{place}{star}", *(str(pan.weight) for pan in pans)])
 
     assert len(groupings) == size, "two sheets group the weights alike"
     check_marking_page(ink.parse(marking), caption, rows)
@@ -127,4 +143,5 @@ check(one_to(20), 40, 2**56, is_easy=True)
 check(one_to(19) + [999_000], 40, 2**56)
 
 assert ties, "no two pans were in line, so their order wasn't checked"
+assert stars, "no row could mislead, so the stars weren't checked"
 assert 2 * max(read_sheets.overhangs) < min(read_sheets.gaps), "the widest parts could collide"

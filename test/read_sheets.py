@@ -28,6 +28,7 @@ class Part:
         self.tag = group.label("distance")
         self.name = group.label("arm")
         self.is_pan = bool(group.of_class("pan"))
+        self.pan_box = group.of_class("pan")[0].box if self.is_pan else None
         self.weight = int(group.label("weight") or 0)
         self.below = []
 
