@@ -27,6 +27,7 @@
 16. `--show` changes no mobile and no key.
 17. A `--replace` that reports a failure has either changed nothing or says that my puzzle is gone.
 18. Replacing a link never changes the file that it leads to.
+19. A row has a star just when it lists a pan before a higher one that's almost in line.
 
 ## Other rules
 - A mobile with two placements is changed. The puzzle is the best-looking one that fits the page
@@ -69,5 +70,6 @@
 - Two weights can't make a set, but `--sheet 1` works.
 - A sheet that's made alone has the line for a name too.
 - On the page to mark from, a row's number is the whole of it, as in "12-7". Pans only tie if they're
-  exactly in line, and revealed weights are listed like the rest.
+  exactly in line, and revealed weights are listed like the rest. A pan's width, for a star, is that
+  of its dish. The line that explains the stars is the last of the page's heading.
 - A printed sheet is scaled to fit inside a quarter-inch margin. It isn't turned, however wide it is.

@@ -58,7 +58,9 @@ takes the revealed weights as given.
 it, on Letter or A4, to get one sheet on each page. Wide mobiles come out larger in landscape. The
 puzzles are headed "No. 12-1" and so on, and have a line for a name. The keys begin with a page to
 mark from, which lists each sheet's weights as their pans hang from left to right, the higher pan
-first in a tie.
+first in a tie. A row has a star, as in "12-22*", if it lists a pan before a higher one whose middle
+is less than half a pan's width to its right. Those two may look in line, so mark that sheet from its
+full key. A file of keys that was saved without its stars counts as different, and takes `--replace`.
 
 No two sheets have the same groups of weights below their arms. With five or more weights, every
 sheet has an arm with three hooks, unless it's `--easy`. Two weights allow one sheet, three allow 3,
@@ -120,9 +122,9 @@ Reading your options, naming the files and drawing the sheets are only tested.
   where at most eight pans are empty.
 - That the headings are right and keep clear of the title, and that what's printed on a puzzle makes
   its key again, byte for byte. That script checks these too.
-- That a set's files show its sheets in order, that the page to mark from agrees with the keys, and
-  that nothing is hidden around the puzzles. test/read_sets.py checks these on 19 sets, and puts each
-  sheet through the checks above.
+- That a set's files show its sheets in order, that the page to mark from agrees with the keys and
+  stars just the rows that it should, and that nothing is hidden around the puzzles. test/read_sets.py
+  checks these on 20 sets, and puts each sheet through the checks above.
 - That each sheet of a set prints on one page, as large as fits. test/print_sets.py measures that in
   Chromium's PDFs, and is skipped if there's no Chromium. No other browser has been tried.
 - That the options are passed on, that each puzzle, sheet and set has file names of its own, that a

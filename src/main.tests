@@ -226,6 +226,17 @@ test "a set is saved as two files, and a larger set differs from it" with scenar
   })
 }
 
+test "a file of keys that lacks its stars counts as different" with scenarios {
+  command = "12 17 23 31 45 --easy --set 3 --seed 12"
+  with_tool(() => {
+    expect run_command(command).exit_code == 0
+    keys = read_file("puzzles/12-set-keys.html") else panic("it wasn't saved")
+    write_file("puzzles/12-set-keys.html", keys.replace("*<", "<"))
+    expect run_command(command)
+      == refused("puzzles/12-set-keys.html differs from what this run would save")
+  })
+}
+
 test "five weights give the largest set, in any folder" with scenarios {
   with_tool(() => {
     expect run_command("12 17 23 31 45 --set 40 --seed 5 --out week2") == CommandResult {

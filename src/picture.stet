@@ -9,6 +9,7 @@ import ./mobile { Mobile, Weight }
 const spacing_pixels = 56
 const row_pixels = 96
 const ceiling_pixels = 60
+const pan_pixels = 50         // The width of the dish that `hanging_pan` draws.
 const min_visible_pixels = 7  // Points that are closer than this are hard to tell apart.
 
 pub const ink = "#2b2d42"
@@ -52,6 +53,16 @@ fn pixels(units: Int, spacing: Spacing) -> F64 { F64(units * spacing_pixels) / F
 
 fn is_visible(units: Int, spacing: Spacing) -> Bool {
   units * spacing_pixels >= min_visible_pixels * spacing
+}
+
+// From left to right, some pan comes before a higher one that looks as if it's straight above it.
+pub fn could_be_misread(mobile: Mobile, spacing: Spacing) -> Bool {
+  pans = layout.pan_parts_from_left(mobile)
+  any at, later in pans {
+    pans[..at].any(first => {
+      later.row < first.row and 2 * (later.x - first.x) * spacing_pixels < pan_pixels * spacing
+    })
+  }
 }
 
 fn ceiling() -> Html {

@@ -1,7 +1,7 @@
 // The pages that get printed.
 import markup
 import ./builder { Style }
-import ./layout
+import ./layout { Spacing }
 import ./mobile { Mobile, Weight }
 import ./picture { ink, paper }
 import ./puzzle { Puzzle, Question, only_adds }
@@ -84,12 +84,17 @@ pub proof fn showing_changes_no_key(
 
 // One page to mark a whole set from.
 pub fn marking_svg(sheets: [Puzzle], seed: Int, style: Style) -> Html {
-  explanation = heading("Hang the Weights: Key", Number { seed }, style, [
+  rows = answer_rows(sheets)
+  var lines: List<Str> = [
     "Each row gives one sheet's weights as their pans hang from left to right.",
     "If two pans are in line, the higher one comes first. The full keys follow this page.",
-  ])
+  ]
 
-  page([explanation, answer_table(sheets, seed)])
+  if rows.any(row => row.has_star) {
+    lines.push("* Two pans are almost in line. Mark this sheet from its full key.")
+  }
+
+  page([heading("Hang the Weights: Key", Number { seed }, style, lines), answer_table(rows, seed)])
 }
 
 pub proof fn showing_changes_no_marking(
@@ -225,17 +230,16 @@ fn column_width(cells: [Text]) -> Int {
 }
 
 // A table with a row for each sheet, and a column for each pan.
-fn answer_table(sheets: [Puzzle], seed: Int) -> Block {
+fn answer_table(rows: [AnswerRow], seed: Int) -> Block {
   row_height = 24
-  labels = List.filled_by(sheets.size, at => Number { seed, place: at + 1 }.label())
-  answers = answer_rows(sheets)
-  label_width = 36 + 10 * labels[labels.size - 1].size
-  step = 20 + 9 * (answers[0].map(weight => weight.size).max() else panic("a mobile has pans"))
-  width = label_width + answers[0].size * step + 12
+  labels = List.filled_by(rows.size, at => Number { seed, place: at + 1 }.label())
+  label_width = 36 + 10 * labels[labels.size - 1].size  // This leaves room for a star.
+  step = 20 + 9 * (rows[0].weights.map(weight => weight.size).max() else panic("a mobile has pans"))
+  width = label_width + rows[0].weights.size * step + 12
   var svg: Html = ""
-  for at, answer in answers {
+  for at, row in rows {
     var cells = List<Html>()
-    for column, weight in answer {
+    for column, weight in row.weights {
       cells.push("""
         <text class="answer" x="{label_width + (column + 1) * step}" y="18" text-anchor="end">{weight}</text>
 
@@ -243,21 +247,27 @@ fn answer_table(sheets: [Puzzle], seed: Int) -> Block {
     }
 
     fill = if at % 2 == 0 { shade } else { paper }
+    star = if row.has_star { "*" } else { "" }
     svg.add("""
-      <g class="answers" transform="translate(0 {at * row_height})"><rect width="{width}" height="{row_height}" rx="6" fill="{fill}"/><text class="number" x="12" y="18" font-weight="bold">{labels[at]}</text>
+      <g class="answers" transform="translate(0 {at * row_height})"><rect width="{width}" height="{row_height}" rx="6" fill="{fill}"/><text class="number" x="12" y="18" font-weight="bold">{labels[at]}{star}</text>
       {cells}</g>
 
       """)
   }
 
-  Block { svg, width, height: sheets.size * row_height }
+  Block { svg, width, height: rows.size * row_height }
 }
 
-// Each sheet's weights, as their pans hang from left to right.
-fn answer_rows(sheets: [Puzzle]) -> List<List<Text>> {
-  sheets.map(sheet => answer_row(sheet.mobile, sheet.answer))
+// A sheet's weights, as their pans hang from left to right. A star warns that the eye may disagree.
+data AnswerRow { weights: List<Text>, has_star: Bool }
+
+fn answer_rows(sheets: [Puzzle]) -> List<AnswerRow> {
+  sheets.map(sheet => answer_row(sheet.mobile, sheet.spacing, sheet.answer))
 }
 
-fn answer_row(mobile: Mobile, answer: [Weight]) -> List<Text> {
-  layout.pans_from_left(mobile).map(pan => "{answer[pan]}")
+fn answer_row(mobile: Mobile, spacing: Spacing, answer: [Weight]) -> AnswerRow {
+  AnswerRow {
+    weights: layout.pans_from_left(mobile).map(pan => "{answer[pan]}"),
+    has_star: picture.could_be_misread(mobile, spacing),
+  }
 }

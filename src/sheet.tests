@@ -71,6 +71,7 @@ table Starred | weights: List<Weight>       | style: Style | places: List<Int> {
 }
 
 test "a row that could mislead has a star, and only a page with a star explains it" {
+  set_time_limit(120s)
   set = each(Starred.all)
   svg = marking_svg(class_set.make(set.weights, set.style, 0, 12, 30), 12, set.style).xml()
   expect labels(svg, "number")

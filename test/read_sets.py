@@ -129,6 +129,7 @@ for is_easy in (False, True):
     check([1, 3, 5, 7, 9], 40, 3, is_easy)
     check([12, 17, 23, 31, 45], 40, 5, is_easy, hints=4)
 check(one_to(6), 30, 12)
+check([17, 23, 101, 250, 999, 64], 30, 12, is_easy=True)
 check(one_to(12), 10, 1, hints=5)
 check([1, 2, 5, 10, 20, 50], 30, 3, is_easy=True, hints=1, shown=[50])
 check(one_to(7), 10, 4, hints=2, shown=[6, 2, 6])
