@@ -108,6 +108,19 @@ test "a key on its own is kept, in any folder" with scenarios {
   })
 }
 
+test "a key that's linked from another folder is refused in plain words" with scenarios {
+  command = "1 2 3 4 5 6 --seed 12"
+  with_tool(() => {
+    expect run_command("{command} -o class").exit_code == 0
+    io.make_folders("help")
+    file_details.make_symlink("../class/12-key.svg", "help/12-key.svg")
+    expect run_command("{command} --hints 2 -o help")
+      == refused("help/12-key.svg is a link that leads out of the folder")
+    expect io.list_names("help") == ["12-key.svg"]
+    expect run_command("{command} --hints 2 -o help --replace").exit_code == 0
+  })
+}
+
 fn refused(obstacles: Str) -> CommandResult {
   advice = "Nothing was changed. Use another number, another folder or --replace."
   CommandResult { exit_code: 1, stderr: "hang-the-weights: {obstacles}. {advice}\n" }
