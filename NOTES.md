@@ -60,6 +60,8 @@
   mine to read and write. A puzzle, or a file in place of a link, gets those of any new file.
 - A pipe or a broken link with a sheet's name counts as a file that can't be read. A link to a folder
   counts as a link, so `--replace` replaces it.
+- A link leads out of the folder if it leaves at any step, even to come back, as `../help/key` does
+  from help/. One with a full path has to begin with the folder's real path, or the one that `-o` gave.
 - Runs that save in one folder take turns.
 - A puzzle's key is the other file of its pair. So 12, 12-7 and the set 12 can share a folder though
   they have different weights, and `--replace` on one of them leaves the others alone.

@@ -27,6 +27,10 @@ Without `--replace`, no saved file is changed. A sheet that's already there, byt
 alone, and a missing one is saved, so a lost puzzle or key can be made again beside its partner. If
 either file holds anything else or can't be read, the run names it and saves nothing.
 
+The program doesn't follow a symbolic link out of the folder that it saves in, so two folders can't
+share a key by a link. Without `--replace`, it names such a link and saves nothing, even if the link
+leads to the right sheet. A link within the folder is followed.
+
 `--replace` replaces either file even if it's read-only, unreadable or a symbolic link. The link
 itself is replaced, and what it leads to is left alone. It never replaces a folder: if one has either
 name, the run names it and changes nothing. The old puzzle is removed first, so that it's never left
@@ -132,6 +136,8 @@ Reading your options, naming the files and drawing the sheets are only tested.
 - That `--replace` gets past read-only files, unreadable files and links, and stops at a folder. That
   if it fails, it has changed nothing or says that the puzzle is gone. The tests fail each of its file
   operations in turn.
+- That a link within the folder is followed, that one that leads out is refused in a line, and that
+  replacing either leaves its target alone. test/follow_links.py tries about 500 links.
 - That `--show` refuses anything but a weight, and that its refusals exit with 2 and save nothing.
 - That two runs at once can't pick the same number, that just one saves if they're given the same,
   and that a crash, a failing disk or a second run never leaves a puzzle beside the wrong key.
@@ -141,5 +147,5 @@ Reading your options, naming the files and drawing the sheets are only tested.
 In src/, `mobile` defines balance, and `puzzle` states the rules as claims. `builder` drafts mobiles
 with `lever` and `layout`, `solver` looks for other placements, and `maker` picks the best draft.
 `class_set` asks it for one sheet after another, each with a new `grouping`. `picture`, `working` and
-`sheet` draw the pages, and `booklet` gathers a set's. test/ink.py measures an SVG for the tests, and
-has to be taught any new kind of shape.
+`sheet` draw the pages, and `booklet` gathers a set's. `main` saves them, and asks `links` where a
+link leads. test/ink.py measures an SVG for the tests, and has to be taught any new kind of shape.

@@ -1,4 +1,4 @@
-// The command, which reads the options and saves the sheets. No other module uses a port.
+// The command, which reads the options and saves the sheets. No other module changes a file.
 import cli
 import file_details
 import io
@@ -6,6 +6,7 @@ import system
 import ./booklet
 import ./builder { Style }
 import ./class_set { max_sheets, max_weights, sheets_allowed }
+import ./links
 import ./maker
 import ./puzzle { Puzzle, Question, WeightSet, only_adds }
 import ./sheet { Number }
@@ -210,7 +211,7 @@ data Printout { file: Path, text: Text }
 
 fn save_sheets(made: Puzzle, number: Number, style: Style, folder: Path, replace: Bool) {
   // Each file gets its own sheet, and the puzzle's is drawn from the question alone.
-  claim before save_pair(puzzle, key, _) {
+  claim before save_pair(puzzle, key, _, _) {
     puzzle.file == puzzle_file(folder, number)
       and puzzle.text == sheet.puzzle_page(made.question(), number, style)
       and key.file == key_file(folder, number)
@@ -225,13 +226,14 @@ fn save_sheets(made: Puzzle, number: Number, style: Style, folder: Path, replace
       text: sheet.puzzle_page(made.question(), number, style),
     },
     Printout { file: key_file(folder, number), text: sheet.key_page(made, number, style) },
+    folder,
     replace,
   )
 }
 
 fn save_set(sheets: [Puzzle], seed: Int, style: Style, folder: Path, replace: Bool) {
   // The puzzles' file is drawn from the questions alone.
-  claim before save_pair(puzzles, keys, _) {
+  claim before save_pair(puzzles, keys, _, _) {
     puzzles.file == set_puzzles_file(folder, seed)
       and puzzles.text == booklet.puzzles(questions(sheets), seed, style)
       and keys.file == set_keys_file(folder, seed)
@@ -246,13 +248,14 @@ fn save_set(sheets: [Puzzle], seed: Int, style: Style, folder: Path, replace: Bo
       text: booklet.puzzles(questions(sheets), seed, style),
     },
     Printout { file: set_keys_file(folder, seed), text: booklet.keys(sheets, seed, style) },
+    folder,
     replace,
   )
 }
 
 fn questions(sheets: [Puzzle]) -> List<Question> { sheets.map(made => made.question()) }
 
-fn save_pair(puzzle: Printout, key: Printout, replace: Bool) {
+fn save_pair(puzzle: Printout, key: Printout, folder: Path, replace: Bool) {
   claim before io.save(path, contents, _) { belongs_in(path, contents, puzzle, key) }
   claim before io.save_new(path, contents, _) { belongs_in(path, contents, puzzle, key) }
   claim before io.save_private(path, contents) { belongs_in(path, contents, puzzle, key) }
@@ -276,7 +279,7 @@ fn save_pair(puzzle: Printout, key: Printout, replace: Bool) {
     save_missing,
   ]
 
-  if replace { replace_both(puzzle, key) } else { save_missing(puzzle, key) }
+  if replace { replace_both(puzzle, key) } else { save_missing(puzzle, key, folder) }
 }
 
 spec fn belongs_in(path: Path, contents: [u8], puzzle: Printout, key: Printout) -> Bool {
@@ -345,10 +348,10 @@ PuzzleGone is Shown {
 }
 
 // Saves whichever of the two files is missing, unless something else has either name.
-fn save_missing(puzzle: Printout, key: Printout) {
+fn save_missing(puzzle: Printout, key: Printout, folder: Path) {
   claim never uses files except [files.read, io.sync_parent, io.save_new]
 
-  (at_puzzle, at_key) = (look_for(puzzle), look_for(key))
+  (at_puzzle, at_key) = (look_for(puzzle, folder), look_for(key, folder))
   refuse_obstacles([at_puzzle, at_key])
 
   // A run that was killed may not have synced the folder, and a power cut could then bring back an
@@ -381,11 +384,17 @@ fn refuse_obstacles(found: [Found]) {
   }
 }
 
-fn look_for(wanted: Printout) -> Found {
+fn look_for(wanted: Printout, folder: Path) -> Found {
   {
     // A broken link exists, though reading it finds nothing.
     if not io.exists(wanted.file) { return :nothing }
     if io.stat_no_follow(wanted.file)?.kind == :folder { return :folder(wanted.file.display()) }
+    name = wanted.file.name() else panic("a sheet's file has a name")
+    leads_out = links.leads_out(folder, "{name}") catch e { fail io.error(wanted.file, e.reason) }
+    if leads_out {
+      return :obstacle("{wanted.file} is a link that leads out of the folder")
+    }
+
     if io.read(wanted.file, max_bytes: wanted.text.size) == wanted.text.bytes { return :same_sheet }
   } catch e {
     if e.reason is not :too_large { return :obstacle("can't read {e.unquoted()}") }

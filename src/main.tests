@@ -121,6 +121,26 @@ test "a key that's linked from another folder is refused in plain words" with sc
   })
 }
 
+test "a link within the folder that can't be followed is named, and isn't said to lead out"
+    with scenarios {
+  with_tool(() => {
+    write_file("puzzles/shut/key", "a key")
+    file_details.make_symlink("shut/key", "puzzles/7-key.svg")
+    file_details.chmod("puzzles/shut", 0)
+    expect run_command("1 2 --seed 7") == refused("can't read puzzles/7-key.svg: access is denied")
+  })
+}
+
+test "a link that leads out doesn't get the advice to replace a folder too" with scenarios {
+  with_tool(() => {
+    io.make_folders("puzzles/7-key.svg")
+    file_details.make_symlink("../taken", "puzzles/7-puzzle.svg")
+    expect run_command("1 2 --seed 7") == blocked(
+      "puzzles/7-puzzle.svg is a link that leads out of the folder; puzzles/7-key.svg is a folder"
+    )
+  })
+}
+
 fn refused(obstacles: Str) -> CommandResult {
   advice = "Nothing was changed. Use another number, another folder or --replace."
   CommandResult { exit_code: 1, stderr: "hang-the-weights: {obstacles}. {advice}\n" }
@@ -166,10 +186,10 @@ test "whatever the two files hold, either both sheets end up saved or nothing is
   })
 
   if obstacles.is_empty() {
-    save_missing(puzzle, key)
+    save_missing(puzzle, key, "puzzles")
     expect io.read_text(puzzle.file) == puzzle.text and io.read_text(key.file) == key.text
   } else {
-    expect save_missing(puzzle, key) fails Refusal { obstacles, can_replace: true }
+    expect save_missing(puzzle, key, "puzzles") fails Refusal { obstacles, can_replace: true }
     expect Fs.files == files and Fs.changes_tried == changes
   }
 }
@@ -185,7 +205,7 @@ test "a key that a killed run left unsynced is made safe before its puzzle is sa
   io.rename("puzzles/new", key.file, durable: false)
 
   Disk.power_loss_after = each(0..10)
-  save_missing(puzzle, key) catch _ {}
+  save_missing(puzzle, key, "puzzles") catch _ {}
   Disk.restart(each(0..10))
   expect not io.exists(puzzle.file) or io.read_text(key.file) == key.text
 }

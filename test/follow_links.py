@@ -22,6 +22,7 @@ WITHIN = ["copy", "./copy", "sub/copy", "sub/../copy", "in/copy", "in/up/copy", 
 WITHIN += ["sub/full", f"{TOP}/help/copy", f"{TOP}//help/./sub/../in/copy"]
 OUT = ["../class/copy", "hop", "out/copy", "sub/far", "sub/up/../class/copy", "..", "../nowhere"]
 OUT += [f"{TOP}/class/copy", f"{TOP}/help/hop", f"{TOP}/help/..", f"{TOP}/helper/copy", "/dev/null"]
+OUT += [f"{TOP}/last-year/help/copy"]
 OUT += ["../help/copy", f"{TOP}/help/../help/copy", f"{TOP}/class/../help/copy"]  # And back in.
 UNREADABLE = ["nowhere", "loop", "sub", ".", f"{TOP}/help", "copy/..", "nowhere/../../class/copy"]
 
@@ -74,6 +75,8 @@ def outcome_of(target, options, name, folder):
 
 
 os.symlink("help", "alias")
+os.mkdir("home")
+os.symlink("../help", "home/help")
 for options, *names in PAIRS:
     assert run(*options, "-o", "class").returncode == 0
     for name in names:
@@ -82,7 +85,7 @@ for options, *names in PAIRS:
                 assert outcome_of(target, options, name, "help") == expected
 
 # A link may give the folder by its real path, or by the one that the command line has.
-for folder in ("alias", f"{TOP}/alias", "class/../help"):
+for folder in ("alias", "home/help", f"{TOP}/alias", "class/../help"):
     for start in (TOP / "help", TOP / folder):
         assert outcome_of(f"{start}/sub/../copy", [], "7-key.svg", folder) == "followed"
         assert outcome_of(f"{start}/../class/copy", [], "7-key.svg", folder) == "out"
