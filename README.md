@@ -51,6 +51,15 @@ often give the same mobile, or its mirror image. The weights can add up to 1,000
 that allows, 1 to 1,413, takes about a second. It exits with 2 for a mistake in the command line, and
 with 1 if it can't save or refuses to.
 
+More weights print smaller, and a run doesn't warn of it. This is about how large a puzzle's distances
+print on upright Letter paper, over ten sets of 40 each:
+
+| Weights | Usually | Usually with `--easy` | At the smallest |
+|-|-|-|-|
+| Ten, 1 to 10 | 9 points | 6.5 points | 6.3 points |
+| Twelve, 1 to 12 | 7 points | 8 points | 5.4 points |
+| Twenty, 1 to 20 | 4.7 points | 3.7 points | 3.4 points |
+
 From about 40 weights, some may be revealed though you didn't ask, because the solver gives up on
 ruling out other placements. That's rare up to 50, common at 60 and usual from 80. With `--easy` it
 starts at about 110, and nearly always happens from 120. The key's "only placement that works" then
