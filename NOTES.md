@@ -1,11 +1,5 @@
 # Notes
 
-## Open questions
-- What should `--show` do if it would fill the last empty pan? Its ticket says that it comes on top
-  of whatever else is revealed, but rule 8 keeps a pan for the student. For now the run is refused,
-  and so is a whole set if that happens on any one sheet. The other way would be to drop a hint from
-  that sheet, but then a student who comes back wouldn't keep what they had.
-
 ## Rules that must always hold
 1. Every weight that I give is used exactly once.
 2. Every arm balances exactly, counting everything that hangs below it, at whole-number distances.
@@ -49,7 +43,8 @@
   came to be revealed. Puzzles that reveal the same weights are the same file.
 - `--show` has to be one of the weights, and has to leave a pan empty. Otherwise the run exits with 2
   and saves nothing. Whether a pan is left can depend on the number, even a random one, so it's only
-  found out once the folder has been made.
+  found out once the folder has been made, which may be left empty.
+- A whole set is refused if `--show` would fill any one sheet. No hint is dropped to make room.
 - `--sheet` with `--show` is only refused if that sheet would be full, whatever the others would be.
 - The key is saved first, so a run that fails may leave a key with no puzzle. With `--replace`, the
   earlier puzzle is removed before that, and the key that's left may be the old one or the new. If the

@@ -51,3 +51,12 @@ status=0
 "$PROGRAM" 1 2 4 8 --set 16 --out never 2> message || status=$?
 [ $status = 2 ]
 [ ! -e never ]
+
+# A set is refused if --show would fill any one sheet. No hint is dropped to make room.
+status=0
+"$PROGRAM" 1 2 3 4 5 6 --set 30 --seed 1 --hints 3 --show 1 --show 2 --show 3 --out full \
+  > output 2> message || status=$?
+[ $status = 2 ]
+[ ! -s output ]
+grep -q -e --show message
+[ -z "$(ls -A full)" ]
