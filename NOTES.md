@@ -57,6 +57,9 @@
   counts as a link, so `--replace` replaces it.
 - A link leads out of the folder if it leaves at any step, even to come back, as `../help/key` does
   from help/. One with a full path has to begin with the folder's real path, or the one that `-o` gave.
+  If `-o` itself goes through a link, a full path can be misjudged where two folders have the same
+  name. The run then still changes nothing, but its message is the wrong one.
+- If one file of a pair is a link to the other, `--replace` replaces each of them in its own right.
 - Runs that save in one folder take turns.
 - A puzzle's key is the other file of its pair. So 12, 12-7 and the set 12 can share a folder though
   they have different weights, and `--replace` on one of them leaves the others alone.
