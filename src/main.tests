@@ -23,6 +23,14 @@ test "the sheets are saved under the puzzle's number" with scenarios {
   })
 }
 
+test "the weights can add up to just 1,000,000, and the number can be 0" with scenarios {
+  with_tool(() => {
+    expect run_command("1 999999 --seed 0") == CommandResult {
+      stdout: "No. 0: 2 weights on 1 arm, with 0 revealed\npuzzles/0-puzzle.svg\npuzzles/0-key.svg\n",
+    }
+  })
+}
+
 test "a random puzzle can be made again from its number" with scenarios {
   with_tool(() => {
     summary = run_command("3 1 4 5 9 -o first/week").stdout
@@ -227,6 +235,14 @@ test "one sheet of a set is saved under its own number, beside others with that 
   })
 }
 
+test "two weights make one sheet, in a folder that's made for it" with scenarios {
+  with_tool(() => {
+    expect run_command("2 1 --sheet 1 --seed 4 -o week4/help") == CommandResult {
+      stdout: "No. 4-1: 2 weights on 1 arm, with 0 revealed\nweek4/help/4-1-puzzle.svg\nweek4/help/4-1-key.svg\n",
+    }
+  })
+}
+
 test "a sheet takes --replace to get other hints, and that replaces only its own pair"
     with scenarios {
   with_tool(() => {
@@ -404,8 +420,9 @@ test "a set is refused if --show would fill any one sheet, but its others can be
     expect read_file("puzzles/7-set-puzzles.html") is none
     expect read_file("puzzles/7-set-keys.html") is none
     expect run_command("{command} --sheet 2") == too_many_shown("7-2")
-    expect run_command("{command} --sheet 3").stdout
-      .starts_with("No. 7-3: 3 weights on 2 arms, with 2 revealed")
+    expect run_command("{command} --sheet 3") == CommandResult {
+      stdout: "No. 7-3: 3 weights on 2 arms, with 2 revealed\npuzzles/7-3-puzzle.svg\npuzzles/7-3-key.svg\n",
+    }
   })
 }
 
@@ -426,6 +443,9 @@ table Mistake    | arguments: Str                     | message: Str {
   fraction       | "1 2.5"                            | "has to be an integer"
   too_heavy      | "1 1000000"                        | "add up to at most 1,000,000"
   all_hints      | "1 2 3 --hints 3"                  | "leave a pan empty"
+  heavy_seeded   | "1 1000000 --seed 0"               | "add up to at most 1,000,000"
+  repeat_seeded  | "4 7 4 --seed 1"                   | "must all be different"
+  five_hints     | "1 2 3 4 5 --seed 1 --hints 5"     | "--hints has to leave a pan empty"
   no_number      | "1 2 3 --replace"                  | "--seed"
   no_set_number  | "1 2 3 4 5 6 --sheet 7"            | "--seed"
   sheet_zero     | "1 2 3 4 5 --seed 1 --sheet 0"     | "from 1 to 40"
@@ -465,8 +485,9 @@ test "a set or a sheet can have 20 weights, but not 21" with scenarios {
 }
 
 test "a folder that can't be made is reported" with scenarios {
+  options = each("", " --seed 1 --replace")
   with_tool(() => {
-    outcome = run_command("1 2 3 -o taken")
+    outcome = run_command("1 2 3{options} -o taken")
     expect outcome.exit_code == 1 and outcome.stdout == "" and outcome.stderr.contains("taken")
   })
 }
