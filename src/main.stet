@@ -5,9 +5,10 @@ import io
 import system
 import ./booklet
 import ./builder { Style }
-import ./class_set { max_sheets, max_weights, sheets_allowed }
+import ./class_set { max_weights, sheets_allowed }
 import ./links
 import ./maker
+import ./naming { File, Pair }
 import ./puzzle { Puzzle, Question, WeightSet, only_adds }
 import ./sheet { Number }
 
@@ -58,9 +59,6 @@ fn Options.shown(self) -> List<Int> {
   @show.map(word => word.to_int() else panic("--show was checked"))
 }
 
-// A random seed is short enough to read off a sheet and type in.
-const random_seeds = 1_000_000
-
 fn main() -> u8 {
   // A file is only ever removed or replaced if the command line gave --replace and its number.
   claim before io.remove(path, _) { was_told_to_replace(path) }
@@ -70,7 +68,7 @@ fn main() -> u8 {
 
   // Any other save is under a name that was found to be free, and fails if it's been taken since.
   claim before io.save_new(path, _, _) { io.exists(path) returned false }
-  claim never uses files except [io.make_folders, io.lock, io.exists, save_sheets, save_set]
+  claim never uses files except [io.make_folders, io.lock, io.exists, save_one, save_set]
 
   options = cli.read<Options>("hang-the-weights") catch e { return cli.report(e) }
   make_and_save(options) catch e {
@@ -85,36 +83,45 @@ spec fn was_told_to_replace(path: Path) -> Bool {
   any cli.read<Options>(_, _, _, _, _) returned asked {
     asked.replace
       and asked.seed is some(seed)
-      and if asked.set_size is none {
-        path == puzzle_file(asked.folder(), Number { seed, place: asked.place })
-          or path == key_file(asked.folder(), Number { seed, place: asked.place })
-      } else {
-        path == set_puzzles_file(asked.folder(), seed)
-          or path == set_keys_file(asked.folder(), seed)
-      }
+      and is_one_of(
+        path,
+        if asked.set_size is none {
+          naming.for_one(asked.folder(), Number { seed, place: asked.place })
+        } else {
+          naming.for_set(asked.folder(), seed)
+        },
+      )
   }
+}
+
+spec fn is_one_of(path: Path, files: Pair<File>) -> Bool {
+  path == files.puzzle.path() or path == files.key.path()
 }
 
 fn make_and_save(options: Options) {
   // The sheets are headed with the number and the style that their puzzle was made from, and
   // --show only adds its weights to that puzzle.
-  claim before save_sheets(made, number, style, _, _) {
-    number.place == options.place and (style is :easy) == options.easy and match number.place {
-      none => only_adds(
-        made,
-        maker.make(options.weights, style, options.hints, number.seed),
-        options.shown(),
-      )
-      some(place) => only_adds(
-        made,
-        class_set.make(options.weights, style, options.hints, number.seed, place)[place - 1],
-        options.shown(),
-      )
-    }
+  claim before save_one(made, number, style, files, _) {
+    files == naming.for_one(options.folder(), number)
+      and number.place == options.place
+      and (style is :easy) == options.easy
+      and match number.place {
+        none => only_adds(
+          made,
+          maker.make(options.weights, style, options.hints, number.seed),
+          options.shown(),
+        )
+        some(place) => only_adds(
+          made,
+          class_set.make(options.weights, style, options.hints, number.seed, place)[place - 1],
+          options.shown(),
+        )
+      }
   }
 
-  claim before save_set(sheets, seed, style, _, _) {
+  claim before save_set(sheets, seed, style, files, _) {
     options.set_size is some(size)
+      and files == naming.for_set(options.folder(), seed)
       and (style is :easy) == options.easy
       and sheets.size == size
       and every at, hinted in class_set.make(options.weights, style, options.hints, seed, size) {
@@ -127,15 +134,13 @@ fn make_and_save(options: Options) {
   _lock = io.lock("{folder}/")  // Another run may be saving sheets with the same number.
 
   if options.set_size is some(size) {
-    seed = options.seed else unused_seed(each => has_set_or_sheet(folder, each))
-    make_and_save_set(options, size, seed, folder)
+    make_and_save_set(options, size, options.seed else naming.unused_seed_for_set(folder))
   } else {
-    seed = options.seed else unused_seed(each => has_puzzle_or_key(folder, Number { seed: each }))
-    make_and_save_one(options, seed, folder)
+    make_and_save_one(options, options.seed else naming.unused_seed_for_one(folder))
   }
 }
 
-fn make_and_save_one(options: Options, seed: Int, folder: Path) {
+fn make_and_save_one(options: Options, seed: Int) {
   (number, style) = (Number { seed, place: options.place }, options.style())
   hinted = match number.place {
     none => maker.make(options.weights, style, options.hints, seed)
@@ -143,30 +148,32 @@ fn make_and_save_one(options: Options, seed: Int, folder: Path) {
   }
 
   made = with_shown(hinted, options.shown(), number)
-  save_sheets(made, number, style, folder, options.replace)
+  files = naming.for_one(options.folder(), number)
+  save_one(made, number, style, files, options.replace)
 
   arms = made.mobile.hook_counts().size.with_noun("arm", "arms")
   summary =
     "No. {number.label()}: {made.weights.size} weights on {arms}, with {made.clue_count()} revealed"
-  announce("{summary}\n{puzzle_file(folder, number)}\n{key_file(folder, number)}", options.replace)
+  announce(summary, files, options.replace)
 }
 
-fn make_and_save_set(options: Options, size: Int, seed: Int, folder: Path) {
+fn make_and_save_set(options: Options, size: Int, seed: Int) {
   hinted = class_set.make(options.weights, options.style(), options.hints, seed, size)
   var sheets = List<Puzzle>()
   for at, made in hinted {
     sheets.push(with_shown(made, options.shown(), Number { seed, place: at + 1 }))
   }
 
-  save_set(sheets, seed, options.style(), folder, options.replace)
+  files = naming.for_set(options.folder(), seed)
+  save_set(sheets, seed, options.style(), files, options.replace)
 
   summary = "No. {seed}: a set of {size} puzzles with {options.weights.size} weights"
-  files = "{set_puzzles_file(folder, seed)}\n{set_keys_file(folder, seed)}"
-  announce("{summary}\n{files}", options.replace)
+  announce(summary, files, options.replace)
 }
 
 // Losing this output fails the run too, and by then --replace has done its work.
-fn announce(lines: Str, has_replaced: Bool) {
+fn announce(summary: Str, files: Pair<File>, has_replaced: Bool) {
+  lines = "{summary}\n{files.puzzle.path()}\n{files.key.path()}"
   if not has_replaced { return Console.print(lines) }
   io.write_stdout("{lines}\n") catch e { fail PuzzleGone { cause: e } }
 }
@@ -179,90 +186,45 @@ fn with_shown(made: Puzzle, shown: [Int], number: Number) -> Puzzle {
   )
 }
 
-// A random number that isn't taken. Counting up finds one however full the folder is.
-fn unused_seed<E>(is_taken: fn(Int) -> Bool fails E) -> Int {
-  var seed = Random.below(random_seeds)
-  while is_taken(seed) { seed += 1 }
-  seed
-}
-
-fn has_puzzle_or_key(folder: Path, number: Number) -> Bool {
-  io.exists(puzzle_file(folder, number)) or io.exists(key_file(folder, number))
-}
-
-fn has_set_or_sheet(folder: Path, seed: Int) -> Bool {
-  for place in 1..=max_sheets {
-    if has_puzzle_or_key(folder, Number { seed, place }) { return true }
-  }
-
-  io.exists(set_puzzles_file(folder, seed)) or io.exists(set_keys_file(folder, seed))
-}
-
-fn puzzle_file(folder: Path, number: Number) -> Path { "{folder}/{number.label()}-puzzle.svg" }
-
-fn key_file(folder: Path, number: Number) -> Path { "{folder}/{number.label()}-key.svg" }
-
-fn set_puzzles_file(folder: Path, seed: Int) -> Path { "{folder}/{seed}-set-puzzles.html" }
-
-fn set_keys_file(folder: Path, seed: Int) -> Path { "{folder}/{seed}-set-keys.html" }
-
-// What gets printed, and the file that it belongs in.
-data Printout { file: Path, text: Text }
-
-fn save_sheets(made: Puzzle, number: Number, style: Style, folder: Path, replace: Bool) {
-  // Each file gets its own sheet, and the puzzle's is drawn from the question alone.
-  claim before save_pair(puzzle, key, _, _) {
-    puzzle.file == puzzle_file(folder, number)
-      and puzzle.text == sheet.puzzle_page(made.question(), number, style)
-      and key.file == key_file(folder, number)
-      and key.text == sheet.key_page(made, number, style)
+fn save_one(made: Puzzle, number: Number, style: Style, files: Pair<File>, replace: Bool) {
+  // Each file gets its own page, and the puzzle's is drawn from the question alone.
+  claim before save_pair(saved_to, pages, _) {
+    saved_to == files
+      and pages.puzzle == sheet.puzzle_page(made.question(), number, style)
+      and pages.key == sheet.key_page(made, number, style)
   }
 
   claim never uses files except [save_pair]
 
-  save_pair(
-    Printout {
-      file: puzzle_file(folder, number),
-      text: sheet.puzzle_page(made.question(), number, style),
-    },
-    Printout { file: key_file(folder, number), text: sheet.key_page(made, number, style) },
-    folder,
-    replace,
-  )
+  puzzle = sheet.puzzle_page(made.question(), number, style)
+  save_pair(files, Pair { puzzle, key: sheet.key_page(made, number, style) }, replace)
 }
 
-fn save_set(sheets: [Puzzle], seed: Int, style: Style, folder: Path, replace: Bool) {
+fn save_set(sheets: [Puzzle], seed: Int, style: Style, files: Pair<File>, replace: Bool) {
   // The puzzles' file is drawn from the questions alone.
-  claim before save_pair(puzzles, keys, _, _) {
-    puzzles.file == set_puzzles_file(folder, seed)
-      and puzzles.text == booklet.puzzles(questions(sheets), seed, style)
-      and keys.file == set_keys_file(folder, seed)
-      and keys.text == booklet.keys(sheets, seed, style)
+  claim before save_pair(saved_to, pages, _) {
+    saved_to == files
+      and pages.puzzle == booklet.puzzles(questions(sheets), seed, style)
+      and pages.key == booklet.keys(sheets, seed, style)
   }
 
   claim never uses files except [save_pair]
 
-  save_pair(
-    Printout {
-      file: set_puzzles_file(folder, seed),
-      text: booklet.puzzles(questions(sheets), seed, style),
-    },
-    Printout { file: set_keys_file(folder, seed), text: booklet.keys(sheets, seed, style) },
-    folder,
-    replace,
-  )
+  puzzle = booklet.puzzles(questions(sheets), seed, style)
+  save_pair(files, Pair { puzzle, key: booklet.keys(sheets, seed, style) }, replace)
 }
 
 fn questions(sheets: [Puzzle]) -> List<Question> { sheets.map(made => made.question()) }
 
-fn save_pair(puzzle: Printout, key: Printout, folder: Path, replace: Bool) {
-  claim before io.save(path, contents, _) { belongs_in(path, contents, puzzle, key) }
-  claim before io.save_new(path, contents, _) { belongs_in(path, contents, puzzle, key) }
-  claim before io.save_private(path, contents) { belongs_in(path, contents, puzzle, key) }
+fn save_pair(files: Pair<File>, pages: Pair<Text>, replace: Bool) {
+  claim before io.save(path, contents, _) { belongs_in(path, contents, files, pages) }
+  claim before io.save_new(path, contents, _) { belongs_in(path, contents, files, pages) }
+  claim before io.save_private(path, contents) { belongs_in(path, contents, files, pages) }
 
   // A new file never gets the wrong partner.
   claim before io.save_new(_, _, _) {
-    is_free_or_holds(puzzle.file, puzzle.text) and is_free_or_holds(key.file, key.text)
+    is_free_or_holds(files.puzzle.path(), pages.puzzle)
+      and is_free_or_holds(files.key.path(), pages.key)
   }
 
   // Nothing is written through a link.
@@ -279,12 +241,12 @@ fn save_pair(puzzle: Printout, key: Printout, folder: Path, replace: Bool) {
     save_missing,
   ]
 
-  if replace { replace_both(puzzle, key) } else { save_missing(puzzle, key, folder) }
+  if replace { replace_both(files, pages) } else { save_missing(files, pages) }
 }
 
-spec fn belongs_in(path: Path, contents: [u8], puzzle: Printout, key: Printout) -> Bool {
-  (path == key.file and contents == key.text.bytes)
-    or (path == puzzle.file and contents == puzzle.text.bytes)
+spec fn belongs_in(path: Path, contents: [u8], files: Pair<File>, pages: Pair<Text>) -> Bool {
+  (path == files.key.path() and contents == pages.key.bytes)
+    or (path == files.puzzle.path() and contents == pages.puzzle.bytes)
 }
 
 spec fn is_free_or_holds(file: Path, page: Str) -> Bool {
@@ -299,42 +261,42 @@ spec fn has_no_link(file: Path) -> Bool {
 }
 
 // Saves both files in place of whatever has their names, unless that's a folder.
-fn replace_both(puzzle: Printout, key: Printout) {
-  before = stat_both(puzzle, key)
-  refuse_obstacles([(puzzle, before.0), (key, before.1)].filter_map(((wanted, stat)) => {
-    if stat?.kind == :folder { some(Found.folder(wanted.file.display())) } else { none }
+fn replace_both(files: Pair<File>, pages: Pair<Text>) {
+  before = stat_both(files)
+  refuse_obstacles([(files.puzzle, before.0), (files.key, before.1)].filter_map(((file, stat)) => {
+    if stat?.kind == :folder { some(Found.folder(file.path().display())) } else { none }
   }))
 
   {
     // An earlier puzzle with this number goes first, so that it's never left beside the new key.
-    io.remove(puzzle.file)
-    save_over(key)
-    io.save(puzzle.file, puzzle.text)
+    io.remove(files.puzzle.path())
+    save_over(files.key, pages.key)
+    io.save(files.puzzle.path(), pages.puzzle)
   } catch e {
     // A call that fails may still have done its work, so this goes by what's there now.
-    is_untouched = (stat_both(puzzle, key) == before) catch _ { false }
+    is_untouched = (stat_both(files) == before) catch _ { false }
     if is_untouched { fail e }
     fail PuzzleGone { cause: e }
   }
 }
 
-fn stat_both(puzzle: Printout, key: Printout) -> (io.Stat?, io.Stat?) {
-  (io.stat_no_follow(puzzle.file), io.stat_no_follow(key.file))
+fn stat_both(files: Pair<File>) -> (io.Stat?, io.Stat?) {
+  (io.stat_no_follow(files.puzzle.path()), io.stat_no_follow(files.key.path()))
 }
 
 // An earlier file stays until the new one is ready, and passes on who else may read it.
-fn save_over(wanted: Printout) {
-  if file_details.metadata(wanted.file, follow: false) is some(earlier) and earlier.kind is :file {
+fn save_over(file: File, page: Str) {
+  if file_details.metadata(file.path(), follow: false) is some(earlier) and earlier.kind is :file {
     {
-      _ = io.open(wanted.file)  // A plain save would leave an unreadable file unreadable.
-      io.save(wanted.file, wanted.text)
+      _ = io.open(file.path())  // A plain save would leave an unreadable file unreadable.
+      io.save(file.path(), page)
     } catch io.Error { reason: :denied, .. } {
-      io.save_private(wanted.file, wanted.text)
-      file_details.chmod(wanted.file, (earlier.mode & 0o066) | 0o600)
+      io.save_private(file.path(), page)
+      file_details.chmod(file.path(), (earlier.mode & 0o066) | 0o600)
     }
   } else {
-    io.remove(wanted.file)  // It may be a link or a pipe.
-    io.save(wanted.file, wanted.text)
+    io.remove(file.path())  // It may be a link or a pipe.
+    io.save(file.path(), page)
   }
 }
 
@@ -348,17 +310,17 @@ PuzzleGone is Shown {
 }
 
 // Saves whichever of the two files is missing, unless something else has either name.
-fn save_missing(puzzle: Printout, key: Printout, folder: Path) {
+fn save_missing(files: Pair<File>, pages: Pair<Text>) {
   claim never uses files except [files.read, io.sync_parent, io.save_new]
 
-  (at_puzzle, at_key) = (look_for(puzzle, folder), look_for(key, folder))
+  (at_puzzle, at_key) = (look_for(files.puzzle, pages.puzzle), look_for(files.key, pages.key))
   refuse_obstacles([at_puzzle, at_key])
 
   // A run that was killed may not have synced the folder, and a power cut could then bring back an
   // earlier sheet beside the new one.
-  io.sync_parent(key.file)
-  if at_key is :nothing { io.save_new(key.file, key.text) }
-  if at_puzzle is :nothing { io.save_new(puzzle.file, puzzle.text) }
+  io.sync_parent(files.key.path())
+  if at_key is :nothing { io.save_new(files.key.path(), pages.key) }
+  if at_puzzle is :nothing { io.save_new(files.puzzle.path(), pages.puzzle) }
 }
 
 // What has a sheet's name.
@@ -384,23 +346,25 @@ fn refuse_obstacles(found: [Found]) {
   }
 }
 
-fn look_for(wanted: Printout, folder: Path) -> Found {
+fn look_for(file: File, page: Str) -> Found {
   {
     // A broken link exists, though reading it finds nothing.
-    if not io.exists(wanted.file) { return :nothing }
-    if io.stat_no_follow(wanted.file)?.kind == :folder { return :folder(wanted.file.display()) }
-    name = wanted.file.name() else panic("a sheet's file has a name")
-    leads_out = links.leads_out(folder, "{name}") catch e { fail io.error(wanted.file, e.reason) }
-    if leads_out {
-      return :obstacle("{wanted.file} is a link that leads out of the folder")
+    if not io.exists(file.path()) { return :nothing }
+    if io.stat_no_follow(file.path())?.kind == :folder { return :folder(file.path().display()) }
+    leads_out = links.leads_out(file.folder, file.name) catch e {
+      fail io.error(file.path(), e.reason)
     }
 
-    if io.read(wanted.file, max_bytes: wanted.text.size) == wanted.text.bytes { return :same_sheet }
+    if leads_out {
+      return :obstacle("{file.path()} is a link that leads out of the folder")
+    }
+
+    if io.read(file.path(), max_bytes: page.size) == page.bytes { return :same_sheet }
   } catch e {
     if e.reason is not :too_large { return :obstacle("can't read {e.unquoted()}") }
   }
 
-  :obstacle("{wanted.file} differs from what this run would save")
+  :obstacle("{file.path()} differs from what this run would save")
 }
 
 type Refusal { obstacles: List<Text>, can_replace: Bool }

@@ -168,54 +168,56 @@ fn Before.contents(self, page: Str) -> List<u8>? {
   }
 }
 
-fn sample_sheets() -> (Printout, Printout) {
-  (
-    Printout { file: "puzzles/a", text: "a puzzle" },
-    Printout { file: "puzzles/b", text: "its key" },
-  )
-}
+fn sample_files() -> Pair<File> { naming.for_one("puzzles", Number { seed: 7 }) }
+
+const sample_pages: Pair<Text> = Pair { puzzle: "a puzzle", key: "its key" }
 
 test "whatever the two files hold, either both sheets end up saved or nothing is touched"
     with Fs, Disk, FileInfo, FileControl = FakeDisk.new() {
-  (puzzle, key) = sample_sheets()
-  cases = [(puzzle, each(Before.all)), (key, each(Before.all))]
+  (files, pages) = (sample_files(), sample_pages)
+  cases = [
+    (files.puzzle.path(), pages.puzzle, each(Before.all)),
+    (files.key.path(), pages.key, each(Before.all)),
+  ]
+
   io.make_folders("puzzles")
-  for (wanted, before) in cases {
-    if before.contents(wanted.text) is some(contents) { io.save(wanted.file, contents) }
-    if before is :unreadable { Fs.denied.push("{wanted.file}") }
+  for (path, page, before) in cases {
+    if before.contents(page) is some(contents) { io.save(path, contents) }
+    if before is :unreadable { Fs.denied.push("{path}") }
   }
 
-  (files, changes) = (Fs.files, Fs.changes_tried)
+  (saved, changes) = (Fs.files, Fs.changes_tried)
 
-  obstacles = cases.filter_map(((wanted, before)) => match before {
+  obstacles = cases.filter_map(((path, page, before)) => match before {
     :missing | :same => none
-    :unreadable => some("can't read {wanted.file}: access is denied")
-    else => some("{wanted.file} differs from what this run would save")
+    :unreadable => some("can't read {path}: access is denied")
+    else => some("{path} differs from what this run would save")
   })
 
   if obstacles.is_empty() {
-    save_missing(puzzle, key, "puzzles")
-    expect io.read_text(puzzle.file) == puzzle.text and io.read_text(key.file) == key.text
+    save_missing(files, pages)
+    expect io.read_text(files.puzzle.path()) == pages.puzzle
+      and io.read_text(files.key.path()) == pages.key
   } else {
-    expect save_missing(puzzle, key, "puzzles") fails Refusal { obstacles, can_replace: true }
-    expect Fs.files == files and Fs.changes_tried == changes
+    expect save_missing(files, pages) fails Refusal { obstacles, can_replace: true }
+    expect Fs.files == saved and Fs.changes_tried == changes
   }
 }
 
 test "a key that a killed run left unsynced is made safe before its puzzle is saved"
     with Fs, Disk, FileInfo, FileControl = FakeDisk.new() {
-  (puzzle, key) = sample_sheets()
+  (files, pages) = (sample_files(), sample_pages)
   io.make_folders("puzzles")
-  io.save(key.file, "an earlier key")
+  io.save(files.key.path(), "an earlier key")
 
   // This is how far a run with --replace had got.
-  io.save("puzzles/new", key.text)
-  io.rename("puzzles/new", key.file, durable: false)
+  io.save("puzzles/new", pages.key)
+  io.rename("puzzles/new", files.key.path(), durable: false)
 
   Disk.power_loss_after = each(0..10)
-  save_missing(puzzle, key, "puzzles") catch _ {}
+  save_missing(files, pages) catch _ {}
   Disk.restart(each(0..10))
-  expect not io.exists(puzzle.file) or io.read_text(key.file) == key.text
+  expect not io.exists(files.puzzle.path()) or io.read_text(files.key.path()) == pages.key
 }
 
 test "one sheet of a set is saved under its own number, beside others with that seed"
