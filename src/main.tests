@@ -4,6 +4,11 @@ import sim
 import system { FakeDisk }
 import tasks
 import server/scenarios { CommandResult, read_file, run_command, write_file }
+import ./booklet
+import ./class_set
+import ./handout { questions }
+import ./maker
+import ./puzzle { Question }
 import ./samples
 
 fn with_tool(scene: fn()) {
