@@ -17,7 +17,13 @@ fn main() -> u8 {
 
   // Any other save is under a name that was found to be free, and fails if it's been taken since.
   claim before io.save_new(path, _, _) { io.exists(path) returned false }
-  claim never uses files except [io.make_folders, io.lock, io.exists, saving.save_pair]
+  claim never uses files except [
+    io.make_folders,
+    io.lock,
+    io.exists,
+    saving.save_missing,
+    saving.replace_both,
+  ]
 
   options = cli.read<Options>("hang-the-weights") catch e { return cli.report(e) }
   make_and_save(options) catch e {
@@ -48,16 +54,25 @@ spec fn is_one_of(path: Path, files: Pair<File>) -> Bool {
 }
 
 fn make_and_save(options: Options) {
-  claim before saving.save_pair(files, pages, _) { are_as_asked(files, pages, options) }
+  claim before saving.save_missing(files, pages) { are_as_asked(files, pages, options) }
+  claim before saving.replace_both(files, pages) { are_as_asked(files, pages, options) }
 
   folder = options.folder()
   io.make_folders(folder)
   _lock = io.lock("{folder}/")  // Another run may be saving files with the same number.
 
   made = handout.make(options, choose_seed(options))
-  files = made.files(folder)
-  saving.save_pair(files, made.pages(), options.replace)
-  announce(made.summary(), files, options.replace)
+  (files, pages) = (made.files(folder), made.pages())
+  report = "{made.summary()}\n{files.puzzle.path()}\n{files.key.path()}"
+  if options.replace {
+    saving.replace_both(files, pages)
+
+    // Losing this output fails the run too, and by then the old puzzle has been replaced.
+    io.write_stdout("{report}\n") catch e { fail saving.PuzzleGone { cause: e } }
+  } else {
+    saving.save_missing(files, pages)
+    Console.print(report)
+  }
 }
 
 spec fn are_as_asked(files: Pair<File>, pages: Pair<Text>, options: Options) -> Bool {
@@ -73,11 +88,4 @@ fn choose_seed(options: Options) -> Int {
   } else {
     naming.unused_seed_for_set(options.folder())
   }
-}
-
-// Losing this output fails the run too, and by then --replace has done its work.
-fn announce(summary: Str, files: Pair<File>, has_replaced: Bool) {
-  lines = "{summary}\n{files.puzzle.path()}\n{files.key.path()}"
-  if not has_replaced { return Console.print(lines) }
-  io.write_stdout("{lines}\n") catch e { fail saving.PuzzleGone { cause: e } }
 }

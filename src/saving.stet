@@ -1,20 +1,39 @@
 // Saves a run's two files, and says why if it won't. No other module changes a file.
+//
+// The key is always saved before the puzzle, so a run that's cut short can't leave a puzzle beside
+// the wrong key.
 import file_details
 import io
 import system
 import ./links
 import ./naming { File, Pair }
 
-pub fn save_pair(files: Pair<File>, pages: Pair<Text>, replace: Bool) {
-  claim before io.save(path, contents, _) { belongs_in(path, contents, files, pages) }
+// Saves whichever of the two files is missing, unless something else has either name.
+pub fn save_missing(files: Pair<File>, pages: Pair<Text>) {
   claim before io.save_new(path, contents, _) { belongs_in(path, contents, files, pages) }
-  claim before io.save_private(path, contents) { belongs_in(path, contents, files, pages) }
 
   // A new file never gets the wrong partner.
   claim before io.save_new(_, _, _) {
     is_free_or_holds(files.puzzle.path(), pages.puzzle)
       and is_free_or_holds(files.key.path(), pages.key)
   }
+
+  claim never uses files except [files.read, io.sync_parent, io.save_new]
+
+  (at_puzzle, at_key) = (look_for(files.puzzle, pages.puzzle), look_for(files.key, pages.key))
+  refuse_if_any(at_puzzle.obstacle(), at_key.obstacle())
+
+  // A run that was killed may not have synced the folder, and a power cut could then bring back an
+  // earlier page beside the new one.
+  io.sync_parent(files.key.path())
+  if at_key is :nothing { io.save_new(files.key.path(), pages.key) }
+  if at_puzzle is :nothing { io.save_new(files.puzzle.path(), pages.puzzle) }
+}
+
+// Saves both files in place of whatever has their names, unless that's a folder.
+pub fn replace_both(files: Pair<File>, pages: Pair<Text>) {
+  claim before io.save(path, contents, _) { belongs_in(path, contents, files, pages) }
+  claim before io.save_private(path, contents) { belongs_in(path, contents, files, pages) }
 
   // Nothing is written through a link.
   claim before io.save(path, _, _) { has_no_link(path) }
@@ -27,10 +46,22 @@ pub fn save_pair(files: Pair<File>, pages: Pair<Text>, replace: Bool) {
     io.save,
     io.save_private,
     file_details.chmod,
-    save_missing,
   ]
 
-  if replace { replace_both(files, pages) } else { save_missing(files, pages) }
+  before = stat_both(files)
+  refuse_if_any(folder_at(files.puzzle, before.puzzle), folder_at(files.key, before.key))
+
+  {
+    // An earlier puzzle with this number goes first, so that it's never left beside the new key.
+    io.remove(files.puzzle.path())
+    save_over(files.key.path(), pages.key)
+    io.save(files.puzzle.path(), pages.puzzle)
+  } catch e {
+    // A call that fails may still have done its work, so this goes by what's there now.
+    is_untouched = (stat_both(files) == before) catch _ { false }
+    if is_untouched { fail e }
+    fail PuzzleGone { cause: e }
+  }
 }
 
 spec fn belongs_in(path: Path, contents: [u8], files: Pair<File>, pages: Pair<Text>) -> Bool {
@@ -49,43 +80,110 @@ spec fn has_no_link(file: Path) -> Bool {
   }
 }
 
-// Saves both files in place of whatever has their names, unless that's a folder.
-fn replace_both(files: Pair<File>, pages: Pair<Text>) {
-  before = stat_both(files)
-  refuse_obstacles([(files.puzzle, before.0), (files.key, before.1)].filter_map(((file, stat)) => {
-    if stat?.kind == :folder { some(Found.folder(file.path().display())) } else { none }
-  }))
+// What has the name of a file that the run would save.
+type Found = nothing | same_page | in_the_way(Obstacle)
 
+fn Found.obstacle(self) -> Obstacle? {
+  if self is :in_the_way(obstacle) { obstacle } else { none }
+}
+
+fn look_for(file: File, page: Str) -> Found {
+  path = file.path()
   {
-    // An earlier puzzle with this number goes first, so that it's never left beside the new key.
-    io.remove(files.puzzle.path())
-    save_over(files.key, pages.key)
-    io.save(files.puzzle.path(), pages.puzzle)
+    if not io.exists(path) { return :nothing }  // Even a broken link exists.
+    if folder_at(file, stat(file)) is some(folder) { return :in_the_way(folder) }
+    if is_link_out(file) { return :in_the_way(:link_out(path)) }
+    if holds(path, page) { :same_page } else { :in_the_way(:other_contents(path)) }
   } catch e {
-    // A call that fails may still have done its work, so this goes by what's there now.
-    is_untouched = (stat_both(files) == before) catch _ { false }
-    if is_untouched { fail e }
-    fail PuzzleGone { cause: e }
+    :in_the_way(:unreadable(e))
   }
 }
 
-fn stat_both(files: Pair<File>) -> (io.Stat?, io.Stat?) {
-  (io.stat_no_follow(files.puzzle.path()), io.stat_no_follow(files.key.path()))
+// These describe a link itself, so a link to a folder doesn't count as a folder.
+fn stat(file: File) -> io.Stat? { io.stat_no_follow(file.path()) }
+
+fn stat_both(files: Pair<File>) -> Pair<io.Stat?> {
+  Pair { puzzle: stat(files.puzzle), key: stat(files.key) }
+}
+
+fn folder_at(file: File, found: io.Stat?) -> Obstacle? {
+  if found?.kind == :folder { :folder(file.path()) } else { none }
+}
+
+// A failure names the file, and not the step along its link where it happened.
+fn is_link_out(file: File) -> Bool {
+  links.leads_out(file.folder, file.name) catch e { fail io.error(file.path(), e.reason) }
+}
+
+// No more is read than the page's size. A file that's too large for that is longer than the page.
+fn holds(path: Path, page: Str) -> Bool {
+  saved = io.read(path, max_bytes: page.size) catch io.Error { reason: :too_large, .. } {
+    return false
+  }
+
+  saved == page.bytes
 }
 
 // An earlier file stays until the new one is ready, and passes on who else may read it.
-fn save_over(file: File, page: Str) {
-  if file_details.metadata(file.path(), follow: false) is some(earlier) and earlier.kind is :file {
-    {
-      _ = io.open(file.path())  // A plain save would leave an unreadable file unreadable.
-      io.save(file.path(), page)
-    } catch io.Error { reason: :denied, .. } {
-      io.save_private(file.path(), page)
-      file_details.chmod(file.path(), (earlier.mode & 0o066) | 0o600)
-    }
+fn save_over(path: Path, page: Str) {
+  if file_details.metadata(path, follow: false) is some(earlier) and earlier.kind is :file {
+    // A plain save keeps the file's mode, so it would leave an unreadable file unreadable.
+    if may_read(path) and save_unless_denied(path, page) { return }
+
+    // A private save gets past any mode, but shuts everyone else out until the chmod.
+    io.save_private(path, page)
+    file_details.chmod(path, usable_by_owner(earlier.mode))
   } else {
-    io.remove(file.path())  // It may be a link or a pipe.
-    io.save(file.path(), page)
+    io.remove(path)  // It may be a link or a pipe.
+    io.save(path, page)
+  }
+}
+
+// The mode alone doesn't say what this user may do, so this tries it.
+fn may_read(path: Path) -> Bool {
+  _ = io.open(path) catch io.Error { reason: :denied, .. } { return false }
+  true
+}
+
+fn save_unless_denied(path: Path, page: Str) -> Bool {
+  io.save(path, page) catch io.Error { reason: :denied, .. } { return false }
+  true
+}
+
+// The owner may read and write. The group and the rest keep whichever of those two they had.
+fn usable_by_owner(mode: Int) -> Int {
+  (owner_read_write, others_read_write) = (0o600, 0o066)
+  owner_read_write | (mode & others_read_write)
+}
+
+// Something that has a file's name, and stops the run. --replace gets past all but a folder.
+type Obstacle = folder(Path) | link_out(Path) | other_contents(Path) | unreadable(io.Error)
+
+fn Obstacle.message(self) -> Text {
+  match self {
+    :folder(path) => "{path} is a folder"
+    :link_out(path) => "{path} is a link that leads out of the folder"
+    :other_contents(path) => "{path} differs from what this run would save"
+    :unreadable(error) => "can't read {error.unquoted()}"
+  }
+}
+
+fn refuse_if_any(at_puzzle: Obstacle?, at_key: Obstacle?) {
+  if at_puzzle is none and at_key is none { return }
+  fail Refusal { obstacles: [at_puzzle, at_key].filter_map(each => each) }
+}
+
+// A run stopped before it had changed anything.
+type Refusal { obstacles: List<Obstacle> }
+
+Refusal is Shown {
+  fn text(self) -> LogLine {
+    problems = system.unquoted_line(@obstacles.map(each => each.message()).join("; "))
+    if @obstacles.any(each => each is :folder(_)) {
+      "{problems}. Nothing was changed. Use another number or another folder."
+    } else {
+      "{problems}. Nothing was changed. Use another number, another folder or --replace."
+    }
   }
 }
 
@@ -95,76 +193,5 @@ pub data PuzzleGone { cause: io.Error }
 PuzzleGone is Shown {
   fn text(self) -> LogLine {
     "{system.unquoted_line(@cause.unquoted())}. The old puzzle is gone, if there was one."
-  }
-}
-
-// Saves whichever of the two files is missing, unless something else has either name.
-pub fn save_missing(files: Pair<File>, pages: Pair<Text>) {
-  claim never uses files except [files.read, io.sync_parent, io.save_new]
-
-  (at_puzzle, at_key) = (look_for(files.puzzle, pages.puzzle), look_for(files.key, pages.key))
-  refuse_obstacles([at_puzzle, at_key])
-
-  // A run that was killed may not have synced the folder, and a power cut could then bring back an
-  // earlier sheet beside the new one.
-  io.sync_parent(files.key.path())
-  if at_key is :nothing { io.save_new(files.key.path(), pages.key) }
-  if at_puzzle is :nothing { io.save_new(files.puzzle.path(), pages.puzzle) }
-}
-
-// What has a sheet's name.
-type Found =
-  | nothing
-  | same_sheet
-  | obstacle(message: Text)  // Something that --replace would replace. The message names it.
-  | folder(path: Text)
-
-fn Found.message(self) -> Text? {
-  match self {
-    :nothing | :same_sheet => none
-    :obstacle(message) => message
-    :folder(path) => "{path} is a folder"
-  }
-}
-
-fn refuse_obstacles(found: [Found]) {
-  if found.all(each => each is :nothing | :same_sheet) { return }
-  fail Refusal {
-    obstacles: found.filter_map(each => each.message()),
-    can_replace: not found.any(each => each is :folder(_)),
-  }
-}
-
-fn look_for(file: File, page: Str) -> Found {
-  {
-    // A broken link exists, though reading it finds nothing.
-    if not io.exists(file.path()) { return :nothing }
-    if io.stat_no_follow(file.path())?.kind == :folder { return :folder(file.path().display()) }
-    leads_out = links.leads_out(file.folder, file.name) catch e {
-      fail io.error(file.path(), e.reason)
-    }
-
-    if leads_out {
-      return :obstacle("{file.path()} is a link that leads out of the folder")
-    }
-
-    if io.read(file.path(), max_bytes: page.size) == page.bytes { return :same_sheet }
-  } catch e {
-    if e.reason is not :too_large { return :obstacle("can't read {e.unquoted()}") }
-  }
-
-  :obstacle("{file.path()} differs from what this run would save")
-}
-
-type Refusal { obstacles: List<Text>, can_replace: Bool }
-
-Refusal is Shown {
-  fn text(self) -> LogLine {
-    obstacles = system.unquoted_line(@obstacles.join("; "))
-    if @can_replace {
-      "{obstacles}. Nothing was changed. Use another number, another folder or --replace."
-    } else {
-      "{obstacles}. Nothing was changed. Use another number or another folder."
-    }
   }
 }

@@ -46,7 +46,15 @@ test "whatever the two files hold, either both sheets end up saved or nothing is
     expect io.read_text(files.puzzle.path()) == pages.puzzle
       and io.read_text(files.key.path()) == pages.key
   } else {
-    expect save_missing(files, pages) fails Refusal { obstacles, can_replace: true }
+    message = {
+      save_missing(files, pages)
+      ""
+    } catch e {
+      "{e}"
+    }
+
+    expect message
+      == "{obstacles.join("; ")}. Nothing was changed. Use another number, another folder or --replace."
     expect Fs.files == saved and Fs.changes_tried == changes
   }
 }
