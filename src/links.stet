@@ -50,13 +50,23 @@ fn steps(path: Str) -> List<Text> {
 // path, or the one that it was given by.
 fn steps_below(folder: Path, full: [Text]) -> List<Text>? {
   (real, given) = (steps(io.real_path(folder)), steps(folder.display()))
+
+  // These two answers are sure, since each compares with a path that's known in full.
   if steps_after(full, real) is some(rest) { return rest }
   if folder.display().starts_with("/") { return steps_after(full, given) }
+
+  guess_steps_below(folder, full, real, given)
+}
+
+// The folder was given from the working folder, whose path the limits don't let us ask for. Either
+// guess below can be wrong if the given path goes through a link, as NOTES.md says.
+fn guess_steps_below(folder: Path, full: [Text], real: [Text], given: [Text]) -> List<Text>? {
+  // If it looks like the end of the real path, guess that it is. That path has been ruled out.
   if real.last_items(given.size) == given and io.stat_no_follow(folder)?.kind != :link {
-    return none  // It was given by the end of its real path.
+    return none
   }
 
-  // The limits don't let us ask for the working folder, so whatever comes first may be that.
+  // Otherwise guess that whatever comes before its first appearance is the working folder.
   for at in 0..full.size {
     if steps_after(full[at..], given) is some(rest) { return rest }
   }
