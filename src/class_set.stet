@@ -2,10 +2,9 @@
 import random
 import ./builder { Style }
 import ./grouping { has_group }
-import ./maker { Brief, Effort }
+import ./maker { Brief, Effort, reveals_as_asked }
 import ./mobile { Weight, has_arm_with }
 import ./puzzle { Puzzle, WeightSet }
-import ./solver
 
 pub const max_sheets = 40
 pub const max_weights = 20
@@ -50,13 +49,7 @@ pub fn make(
     every earlier in 0..later { not are_alike(result[earlier], result[later]) }
   }
 
-  // No weight is revealed unasked, unless the solver gave up on the mobile.
-  claim every sheet in result {
-    sheet.clue_count() == hints
-      or (sheet.clue_count() > hints
-        and solver.judge_unaided(sheet.mobile, sheet.answer, effort.pans_to_weigh / weights.size)
-          is :undecided)
-  }
+  claim every sheet in result { reveals_as_asked(sheet, hints, effort) }
 
   plain = without_hints(weights, style, seed, size, effort)
   List.filled_by(size, at => with_hints(plain[at], hints, seed, at + 1))
@@ -78,12 +71,7 @@ fn without_hints(
 ) -> List<Puzzle> {
   claim result.size == size
   claim every sheet in result { sheet.weights == weights and is_fair(sheet, style) }
-  claim every sheet in result {
-    sheet.clue_count() == 0
-      or solver.judge_unaided(sheet.mobile, sheet.answer, effort.pans_to_weigh / weights.size)
-        is :undecided
-  }
-
+  claim every sheet in result { reveals_as_asked(sheet, 0, effort) }
   claim every later in 0..size {
     every earlier in 0..later { not are_alike(result[earlier], result[later]) }
   }
@@ -110,9 +98,7 @@ fn next_sheet(
   effort: Effort,
 ) -> Puzzle {
   claim result.weights == weights and is_fair(result, style)
-  claim result.clue_count() == 0
-    or solver.judge_unaided(result.mobile, result.answer, effort.pans_to_weigh / weights.size)
-      is :undecided
+  claim reveals_as_asked(result, 0, effort)
   claim every sheet in earlier { not are_alike(sheet, result) }
 
   brief = Brief {

@@ -28,6 +28,16 @@ pub spec fn meets(brief: Brief, mobile: Mobile, answer: [Weight]) -> Bool {
     and every groups in brief.taken { not grouping.describes(groups, mobile, answer) }
 }
 
+// No weight is revealed unasked, unless the solver gave up on the mobile.
+pub spec fn reveals_as_asked(made: Puzzle, hints: Size, effort: Effort) -> Bool {
+  made.clue_count() == hints or (made.clue_count() > hints and solver_gave_up(made, effort))
+}
+
+spec fn solver_gave_up(made: Puzzle, effort: Effort) -> Bool {
+  max_tries = effort.pans_to_weigh / made.weights.size
+  solver.judge_unaided(made.mobile, made.answer, max_tries) is :undecided
+}
+
 fn Brief.allows(self, draft: Draft) -> Bool {
   claim if result { meets(self, draft.mobile, draft.answer) }
 
@@ -46,12 +56,7 @@ pub fn make(
 ) -> Puzzle {
   require hints < weights.size
 
-  claim result.weights == weights and result.clue_count() >= hints
-
-  // No weight is revealed unasked, unless the solver gave up on the mobile.
-  claim result.clue_count() == hints
-    or solver.judge_unaided(result.mobile, result.answer, effort.pans_to_weigh / weights.size)
-      is :undecided
+  claim result.weights == weights and reveals_as_asked(result, hints, effort)
 
   var rng = random.new(seed)
   var made = make_to_brief(weights, Brief { style }, effort, edit rng)
@@ -62,9 +67,7 @@ pub fn make(
 // Makes a puzzle with no hints. The brief has to allow some mobile that has just one placement.
 pub fn make_to_brief(weights: WeightSet, brief: Brief, effort: Effort, edit rng: Rng) -> Puzzle {
   claim result.weights == weights and meets(brief, result.mobile, result.answer)
-  claim result.clue_count() == 0
-    or solver.judge_unaided(result.mobile, result.answer, effort.pans_to_weigh / weights.size)
-      is :undecided
+  claim reveals_as_asked(result, 0, effort)
 
   max_tries = effort.pans_to_weigh / weights.size
   (draft, spacing) = choose_draft(weights.sorted(), brief, effort, max_tries, edit rng)
