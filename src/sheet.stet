@@ -1,19 +1,12 @@
-// The pages that get printed.
+// A puzzle's sheet and its key, and the number that heads them.
 import markup
 import ./builder { Style }
 import ./layout { Spacing }
 import ./mobile { Mobile, Weight }
-import ./picture { ink, paper }
+import ./page { Block, faint, shade }
+import ./picture { ink }
 import ./puzzle { Puzzle, Question, only_adds }
 import ./working { Working }
-
-const margin = 48
-const min_content_width = 720
-const faint = "#5c6378"
-const shade = "#f3f1ea"
-
-// A strip of a page, which is drawn with (0, 0) at its top left, and is centered on the page.
-data Block { svg: Html, width: Int, height: Int }
 
 // Such as 12, or 12-7 for the seventh sheet of a set.
 pub data Number { seed: Int, place: Int? = none }
@@ -22,6 +15,7 @@ pub fn Number.label(self) -> Text {
   if @place is some(place) { "{@seed}-{place}" } else { "{@seed}" }
 }
 
+// The number and the style, with the weights, are all that it takes to make the key again.
 pub fn Number.caption(self, style: Style) -> Text {
   if style is :easy { "No. {@label()} (easy)" } else { "No. {@label()}" }
 }
@@ -36,14 +30,14 @@ pub fn key_page(made: Puzzle, number: Number, style: Style) -> Text {
 }
 
 pub fn puzzle_svg(question: Question, number: Number, style: Style) -> Html {
-  instructions = heading("Hang the Weights", number, style, [
+  instructions = page.heading("Hang the Weights", number.caption(style), [
     "Put one weight in each pan, using each weight once, so that every arm balances at its pivot.",
     "A load's pull is its weight × its distance from the pivot, which is on its tag. An arm balances",
     "when the pulls on its left add up to the pulls on its right. A hanging arm weighs as much as",
     "all the weights below it. Rods, strings and pans weigh nothing.",
   ])
 
-  page([
+  page.stack([
     if number.place is none { instructions } else { with_name_line(instructions) },
     tray(question.weights, question.clues),
     mobile_block(question, question.clues),
@@ -51,12 +45,12 @@ pub fn puzzle_svg(question: Question, number: Number, style: Style) -> Html {
 }
 
 pub fn key_svg(made: Puzzle, number: Number, style: Style) -> Html {
-  explanation = heading("Hang the Weights: Key", number, style, [
+  explanation = page.heading("Hang the Weights: Key", number.caption(style), [
     "This is the only placement that works. Each pull below is a weight × its distance from the pivot.",
     "A letter after a weight means that it's the total of that hanging arm.",
   ])
 
-  page([
+  page.stack([
     explanation,
     mobile_block(made.question(), made.answer.map(weight => some(weight))),
     arithmetic(working.for_each_arm(made.mobile, made.answer)),
@@ -94,7 +88,8 @@ pub fn marking_svg(sheets: [Puzzle], seed: Int, style: Style) -> Html {
     lines.push("* Two pans are almost in line. Mark this sheet from its full key.")
   }
 
-  page([heading("Hang the Weights: Key", Number { seed }, style, lines), answer_table(rows, seed)])
+  heading = page.heading("Hang the Weights: Key", Number { seed }.caption(style), lines)
+  page.stack([heading, answer_table(rows, seed)])
 }
 
 pub proof fn showing_changes_no_marking(
@@ -113,45 +108,6 @@ pub proof fn showing_changes_no_marking(
   }
 
   prove if answer_rows(after) returns a and answer_rows(before) returns b { a == b }
-}
-
-fn page(blocks: [Block]) -> Html {
-  width = 2 * margin + (blocks.map(block => block.width).max() else panic("an empty page"))
-  var placed = List<Html>(), y = margin
-  for block in blocks {
-    placed.push("""
-      <g transform="translate({(width - block.width) / 2} {y})">
-      {block.svg}</g>
-
-      """)
-    y += block.height + margin / 2
-  }
-
-  height = y + margin / 2
-  """
-    <svg xmlns="http://www.w3.org/2000/svg" viewBox="0 0 {width} {height}" font-family="Helvetica, Arial, sans-serif" font-size="16" fill="{ink}">
-    <rect width="{width}" height="{height}" fill="{paper}"/>
-    {placed}</svg>
-
-    """
-}
-
-// The number and the style, with the weights, are all that it takes to make the key again.
-fn heading(title: Str, number: Number, style: Style, lines: [Str]) -> Block {
-  var svg: Html = """
-    <text y="28" font-family="Georgia, serif" font-size="34" font-weight="bold">{title}</text>
-    <text x="{min_content_width}" y="28" text-anchor="end" fill="{faint}">{number.caption(style)}</text>
-    <line x2="{min_content_width}" y1="44" y2="44" stroke="{ink}" stroke-width="2"/>
-
-    """
-  for index, line in lines {
-    svg.add("""
-      <text y="{72 + 23 * index}">{line}</text>
-
-      """)
-  }
-
-  Block { svg, width: min_content_width, height: 56 + 23 * lines.size }
 }
 
 fn with_name_line(above: Block) -> Block {
@@ -214,11 +170,10 @@ fn arithmetic(arms: [Working]) -> Block {
 
     """
   for index, arm in arms {
-    fill = if index % 2 == 0 { shade } else { paper }
-    svg.add("""
-      <g class="working" transform="translate(0 {(index + 1) * row_height})"><rect width="{width}" height="{row_height}" rx="6" fill="{fill}"/><g transform="translate(24 18)">{picture.arm_badge(index)}</g><text class="left" x="{left_x}" y="24">{arm.left}</text><text class="right" x="{right_x}" y="24">{arm.right}</text><text class="total" x="{total_x}" y="24">{arm.total}</text></g>
-
-      """)
+    cells: Html = """
+      <g transform="translate(24 18)">{picture.arm_badge(index)}</g><text class="left" x="{left_x}" y="24">{arm.left}</text><text class="right" x="{right_x}" y="24">{arm.right}</text><text class="total" x="{total_x}" y="24">{arm.total}</text>
+      """
+    svg.add(page.striped_row("working", index, (index + 1) * row_height, width, row_height, cells))
   }
 
   Block { svg, width, height: (arms.size + 1) * row_height }
@@ -238,21 +193,19 @@ fn answer_table(rows: [AnswerRow], seed: Int) -> Block {
   width = label_width + rows[0].weights.size * step + 12
   var svg: Html = ""
   for at, row in rows {
-    var cells = List<Html>()
+    star = if row.has_star { "*" } else { "" }
+    var cells: Html = """
+      <text class="number" x="12" y="18" font-weight="bold">{labels[at]}{star}</text>
+
+      """
     for column, weight in row.weights {
-      cells.push("""
+      cells.add("""
         <text class="answer" x="{label_width + (column + 1) * step}" y="18" text-anchor="end">{weight}</text>
 
         """)
     }
 
-    fill = if at % 2 == 0 { shade } else { paper }
-    star = if row.has_star { "*" } else { "" }
-    svg.add("""
-      <g class="answers" transform="translate(0 {at * row_height})"><rect width="{width}" height="{row_height}" rx="6" fill="{fill}"/><text class="number" x="12" y="18" font-weight="bold">{labels[at]}{star}</text>
-      {cells}</g>
-
-      """)
+    svg.add(page.striped_row("answers", at, at * row_height, width, row_height, cells))
   }
 
   Block { svg, width, height: rows.size * row_height }
