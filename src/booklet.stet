@@ -1,6 +1,7 @@
 // A set's two files, which a browser prints with one sheet on each page.
 import markup
 import ./builder { Style }
+import ./marking
 import ./puzzle { Puzzle, Question, only_adds }
 import ./sheet { Number }
 
@@ -19,7 +20,7 @@ pub fn keys(sheets: [Puzzle], seed: Int, style: Style) -> Text {
 
   document(
     "Hang the Weights: Keys, {Number { seed }.caption(style)}",
-    [sheet.marking_svg(sheets, seed, style)] + pages,
+    [marking.marking_svg(sheets, seed, style)] + pages,
   )
 }
 
@@ -35,7 +36,7 @@ pub proof fn showing_changes_no_keys(
 
   claim if keys(after, seed, style) returns a and keys(before, seed, style) returns b { a == b }
 
-  sheet.showing_changes_no_marking(after, before, shown, seed, style)
+  marking.showing_changes_no_marking(after, before, shown, seed, style)
 }
 
 // No size of paper is named, so the printer's is used. Each section is as tall as a page, and its

@@ -15,7 +15,7 @@ test "each sheet is in both files in order, just as it's saved alone" {
   sheets = class_set.make(one_to(5), style, 1, 12, 3)
   (in_puzzles, in_keys) = (pictures(puzzles_of(sheets, style)), pictures(keys(sheets, 12, style)))
   expect in_puzzles.size == 3 and in_keys.size == 4
-  expect in_keys[0] == sheet.marking_svg(sheets, 12, style).xml()
+  expect in_keys[0] == marking.marking_svg(sheets, 12, style).xml()
   for at, made in sheets {
     number = Number { seed: 12, place: at + 1 }
     expect in_puzzles[at] == sheet.puzzle_page(made.question(), number, style)

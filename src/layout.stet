@@ -127,18 +127,6 @@ fn add_parts(
   }
 }
 
-// The pans as they hang from left to right, with the higher first in a tie. An arm can pass under
-// its neighbor, so this isn't always their order along the arms.
-pub fn pan_parts_from_left(mobile: Mobile) -> List<Part> {
-  parts(mobile).filter(part => part.shape is :pan(_)).sorted_by(part => (part.x, part.row))
-}
-
-// The numbers of the pans, in that order.
-pub fn pans_from_left(mobile: Mobile) -> List<Size> {
-  in_order = pan_parts_from_left(mobile)
-  in_order.filter_map(part => if part.shape is :pan(pan) { some(pan) } else { none })
-}
-
 fn Span.joined(self, other: Span) -> Span {
   Span { left: min(@left, other.left), right: max(@right, other.right) }
 }

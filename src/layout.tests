@@ -1,15 +1,4 @@
-import ./mobile { Hook }
-import ./samples { pan_at, two_arms }
-
-fn lower_arm() -> Mobile { :arm([pan_at(-2, 0), pan_at(3, 1)]) }
-
-// The lower arm reaches to 2, and a pan hangs at `pan_position`.
-fn beside_a_pan(drop: Int, pan_position: Int, pan_drop: Int = 1) -> Mobile {
-  :arm([
-    Hook { position: -1, drop, load: lower_arm() },
-    Hook { position: pan_position, drop: pan_drop, load: :pan(2) },
-  ])
-}
+import ./samples { beside_a_pan, lower_arm, two_arms }
 
 test "parts hang below their hooks" {
   expect parts(two_arms()).map(part => (part.shape, part.row, part.x, part.hook_position)) == [
@@ -45,15 +34,4 @@ test "a load that hangs lower can be closer" {
 test "outer loads stay apart below a short middle one" {
   arm = outline(lower_arm()).lowered(2)
   expect min_gaps([arm, outline(:pan(2)), arm], 1) == [1, 5]
-}
-
-test "pans are read by where they hang, even if one passes under another" {
-  expect pans_from_left(beside_a_pan(1, 3)) == [0, 1, 2]
-  expect pans_from_left(beside_a_pan(2, 1)) == [0, 2, 1]
-}
-
-test "of two pans in line, the higher is read first" {
-  expect pans_from_left(beside_a_pan(2, 2)) == [0, 2, 1]
-  mirrored: Mobile = :arm([pan_at(-1, 2), Hook { position: 1, drop: 2, load: lower_arm() }])
-  expect pans_from_left(mirrored) == [2, 0, 1]
 }

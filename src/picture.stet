@@ -6,10 +6,10 @@ import markup
 import ./layout { Part, Spacing }
 import ./mobile { Mobile, Weight }
 
-const spacing_pixels = 56
+pub const spacing_pixels = 56
 const row_pixels = 96
 const ceiling_pixels = 60
-const pan_pixels = 50         // The width of the dish that `hanging_pan` draws.
+pub const pan_pixels = 50     // The width of a pan's dish.
 const min_visible_pixels = 7  // Points that are closer than this are hard to tell apart.
 
 pub const ink = "#2b2d42"
@@ -55,16 +55,6 @@ fn is_visible(units: Int, spacing: Spacing) -> Bool {
   units * spacing_pixels >= min_visible_pixels * spacing
 }
 
-// From left to right, some pan comes before a higher one that looks as if it's straight above it.
-pub fn could_be_misread(mobile: Mobile, spacing: Spacing) -> Bool {
-  pans = layout.pan_parts_from_left(mobile)
-  any at, later in pans {
-    pans[..at].any(first => {
-      later.row < first.row and 2 * (later.x - first.x) * spacing_pixels < pan_pixels * spacing
-    })
-  }
-}
-
 fn ceiling() -> Html {
   """
     <path d="M-26 -68h52q0 14-26 14t-26-14z" fill="{ink}"/>
@@ -99,8 +89,10 @@ fn distance_tag(position: Int, spacing: Spacing) -> Html {
 
 fn hanging_pan(content: Weight?) -> Html {
   held: Html = if content is some(weight) { weight_block(weight) } else { "" }
+  rim = pan_pixels / 2  // How far the dish reaches to each side. Its hoop stands just inside that.
+  hoop = rim - 2
   """
-    {string_down_to(-52)}<g class="pan"><path d="M-23 0v-26q0-26 23-26t23 26v26" fill="none" stroke="{ink}" stroke-width="1.5"/>{held}<path d="M-25 0h50q-3 10-25 10t-25-10z" fill="#5c6378"/></g>
+    {string_down_to(-52)}<g class="pan"><path d="M-{hoop} 0v-26q0-26 {hoop}-26t{hoop} 26v26" fill="none" stroke="{ink}" stroke-width="1.5"/>{held}<path d="M-{rim} 0h{pan_pixels}q-3 10-{rim} 10t-{rim}-10z" fill="#5c6378"/></g>
     """
 }
 

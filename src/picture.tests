@@ -1,4 +1,3 @@
-import ./mobile { Hook }
 import ./samples { labels, pan_at, two_arms }
 
 expect [0, 25, 26, 701, 702].map(arm => arm_name(arm)) == ["A", "Z", "AA", "ZZ", "AAA"]
@@ -19,14 +18,4 @@ test "an arrow gives the side of a hook that looks as if it's under the pivot" {
   mobile: Mobile = :arm([pan_at(-1, 0), pan_at(7, 1), pan_at(100, 2)])
   svg = draw(mobile, 64, [none, none, none]).svg.xml()
   expect labels(svg, "distance") == ["◄1", "7►", "100"]
-}
-
-// With a spacing of 56 a unit is a pixel, so half a pan is 25.
-test "a pan can be misread just if a higher one is less than half a pan to its right" {
-  (to_the_right, is_misread) = each((-1, false), (0, false), (1, true), (24, true), (25, false))
-  lower: Mobile = :arm([pan_at(-100, 0), pan_at(200, 1)])
-  mobile: Mobile =
-    :arm([Hook { position: -100, drop: 2, load: lower }, pan_at(100 + to_the_right, 2)])
-
-  expect could_be_misread(mobile, 56) == is_misread
 }

@@ -12,6 +12,16 @@ pub fn two_arms() -> Mobile {
 // Both [2, 6, 5] and [5, 2, 6] balance.
 pub fn two_ways() -> Mobile { :arm([pan_at(-2, 0), pan_at(-1, 1), pan_at(2, 2)]) }
 
+pub fn lower_arm() -> Mobile { :arm([pan_at(-2, 0), pan_at(3, 1)]) }
+
+// The lower arm reaches to 2, and a pan hangs at `pan_position`.
+pub fn beside_a_pan(drop: Int, pan_position: Int, pan_drop: Int = 1) -> Mobile {
+  :arm([
+    Hook { position: -1, drop, load: lower_arm() },
+    Hook { position: pan_position, drop: pan_drop, load: :pan(2) },
+  ])
+}
+
 // Returns the total weight, or none if any arm tilts.
 pub fn level_weight(mobile: Mobile, placement: [Weight]) -> Int? {
   match mobile {

@@ -1,8 +1,7 @@
 // A puzzle's sheet and its key, and the number that heads them.
 import markup
 import ./builder { Style }
-import ./layout { Spacing }
-import ./mobile { Mobile, Weight }
+import ./mobile { Weight }
 import ./page { Block, faint, shade }
 import ./picture { ink }
 import ./puzzle { Puzzle, Question, only_adds }
@@ -74,40 +73,6 @@ pub proof fn showing_changes_no_key(
   claim if key_page(after, number, style) returns a and key_page(before, number, style) returns b {
     a == b
   }
-}
-
-// One page to mark a whole set from.
-pub fn marking_svg(sheets: [Puzzle], seed: Int, style: Style) -> Html {
-  rows = answer_rows(sheets)
-  var lines: List<Str> = [
-    "Each row gives one sheet's weights as their pans hang from left to right.",
-    "If two pans are in line, the higher one comes first. The full keys follow this page.",
-  ]
-
-  if rows.any(row => row.has_star) {
-    lines.push("* Two pans are almost in line. Mark this sheet from its full key.")
-  }
-
-  heading = page.heading("Hang the Weights: Key", Number { seed }.caption(style), lines)
-  page.stack([heading, answer_table(rows, seed)])
-}
-
-pub proof fn showing_changes_no_marking(
-  after: [Puzzle],
-  before: [Puzzle],
-  shown: [Int],
-  seed: Int,
-  style: Style,
-) {
-  require after.size == before.size
-  require every at, made in before { only_adds(after[at], made, shown) }
-
-  claim if marking_svg(after, seed, style) returns a
-      and marking_svg(before, seed, style) returns b {
-    a == b
-  }
-
-  prove if answer_rows(after) returns a and answer_rows(before) returns b { a == b }
 }
 
 fn with_name_line(above: Block) -> Block {
@@ -182,45 +147,4 @@ fn arithmetic(arms: [Working]) -> Block {
 fn column_width(cells: [Text]) -> Int {
   longest = cells.map(cell => cell.char_count()).max() else panic("a mobile has an arm")
   max(200, 9 * longest + 16)
-}
-
-// A table with a row for each sheet, and a column for each pan.
-fn answer_table(rows: [AnswerRow], seed: Int) -> Block {
-  row_height = 24
-  labels = List.filled_by(rows.size, at => Number { seed, place: at + 1 }.label())
-  label_width = 36 + 10 * labels[labels.size - 1].size  // This leaves room for a star.
-  step = 20 + 9 * (rows[0].weights.map(weight => weight.size).max() else panic("a mobile has pans"))
-  width = label_width + rows[0].weights.size * step + 12
-  var svg: Html = ""
-  for at, row in rows {
-    star = if row.has_star { "*" } else { "" }
-    var cells: Html = """
-      <text class="number" x="12" y="18" font-weight="bold">{labels[at]}{star}</text>
-
-      """
-    for column, weight in row.weights {
-      cells.add("""
-        <text class="answer" x="{label_width + (column + 1) * step}" y="18" text-anchor="end">{weight}</text>
-
-        """)
-    }
-
-    svg.add(page.striped_row("answers", at, at * row_height, width, row_height, cells))
-  }
-
-  Block { svg, width, height: rows.size * row_height }
-}
-
-// A sheet's weights, as their pans hang from left to right. A star warns that the eye may disagree.
-data AnswerRow { weights: List<Text>, has_star: Bool }
-
-fn answer_rows(sheets: [Puzzle]) -> List<AnswerRow> {
-  sheets.map(sheet => answer_row(sheet.mobile, sheet.spacing, sheet.answer))
-}
-
-fn answer_row(mobile: Mobile, spacing: Spacing, answer: [Weight]) -> AnswerRow {
-  AnswerRow {
-    weights: layout.pans_from_left(mobile).map(pan => "{answer[pan]}"),
-    has_star: picture.could_be_misread(mobile, spacing),
-  }
 }

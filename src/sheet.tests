@@ -1,4 +1,3 @@
-import ./class_set
 import ./maker
 import ./samples { labels, one_to }
 
@@ -50,31 +49,4 @@ test "a sheet of a set has its place in its number, and its puzzle has a line fo
   expect not puzzle_page(made.question(), single, style).contains("Name")
   expect key_page(made, seventh, style)
     == key_page(made, single, :mixed).replace(">No. 12<", caption)
-}
-
-test "the page to mark from has each sheet's number, and its weights from left to right" {
-  (style, caption) = each((Style.mixed, ">No. 12<"), (Style.easy, ">No. 12 (easy)<"))
-  sheets = class_set.make([1, 2, 30, 4, 5], style, 1, 12, 3)
-  svg = marking_svg(sheets, 12, style).xml()
-  expect svg.count(caption) == 1 and labels(svg, "number") == ["12-1", "12-2", "12-3"]
-  expect labels(svg, "answer") == sheets.flat_map(sheet => {
-    layout.pans_from_left(sheet.mobile).map(pan => "{sheet.answer[pan]}")
-  })
-}
-
-const star_note = "* Two pans are almost in line. Mark this sheet from its full key."
-
-table Starred | weights: List<Weight>       | style: Style | places: List<Int> {
-  far_apart   | [17, 23, 101, 250, 999, 64] | :easy        | [17, 22, 23]
-  middling    | [12, 17, 23, 31, 45]        | :easy        | [3, 4, 6, 10, 26]
-  small       | [1, 2, 3, 4, 5, 6]          | :mixed       | []
-}
-
-test "a row that could mislead has a star, and only a page with a star explains it" {
-  set_time_limit(120s)
-  set = each(Starred.all)
-  svg = marking_svg(class_set.make(set.weights, set.style, 0, 12, 30), 12, set.style).xml()
-  expect labels(svg, "number")
-    == List.filled_by(30, at => if set.places.has(at + 1) { "12-{at + 1}*" } else { "12-{at + 1}" })
-  expect svg.count(">{star_note}<") == if set.places.is_empty() { 0 } else { 1 }
 }
