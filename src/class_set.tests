@@ -1,8 +1,6 @@
 import ./layout
 import ./mobile { Mobile }
-import ./samples { count_solutions, one_to, weights_from }
-
-const quick = Effort { pans_to_build: 100, pans_to_weigh: 20_000 }
+import ./samples { count_solutions, one_to, quick, weights_from }
 
 // Such as "((1 2) 6)", whatever the order of the hooks. It shares nothing with `grouping`.
 fn nesting(load: Mobile, answer: [Weight]) -> Text {

@@ -8,11 +8,57 @@ import ./booklet
 import ./class_set
 import ./handout { questions }
 import ./maker
-import ./puzzle { Question }
+import ./puzzle { Question, WeightSet }
 import ./samples
 
-fn with_tool(scene: fn()) {
+pub fn with_tool(scene: fn()) {
   scenarios.run(main, autostart: false, files: [("taken", "a file")], scene)
+}
+
+// A command line that has nothing but weights.
+pub fn options_for(weights: WeightSet) -> Options {
+  Options {
+    weights,
+    seed: none,
+    show: [],
+    easy: false,
+    set_size: none,
+    place: none,
+    out: none,
+    replace: false,
+  }
+}
+
+// Runs on the test's own disk, and returns what the run says if it fails.
+pub fn failure_of(options: Options) -> Text? {
+  with Stdout = system.FakeStdout.new() {
+    make_and_save(options) catch e { return "{e}" }
+  }
+
+  none
+}
+
+pub fn save_and_read(arguments: Str, seed: Int) -> Pair<Text?> {
+  expect run_command("{arguments} --seed {seed}").exit_code == 0
+  read_pair(seed)
+}
+
+pub fn read_pair(seed: Int) -> Pair<Text?> {
+  Pair { puzzle: read_file("puzzles/{seed}-puzzle.svg"), key: read_file("puzzles/{seed}-key.svg") }
+}
+
+pub const replace_advised = "Nothing was changed. Use another number, another folder or --replace."
+pub const replace_not_advised = "Nothing was changed. Use another number or another folder."
+pub const gone = "The old puzzle is gone, if there was one."
+
+pub fn refused(obstacles: Str, advice: Str = replace_advised) -> CommandResult {
+  CommandResult { exit_code: 1, stderr: "hang-the-weights: {obstacles}. {advice}\n" }
+}
+
+pub fn differs(path: Str) -> Text { "{path} differs from what this run would save" }
+
+pub fn mistaken(message: Str) -> CommandResult {
+  CommandResult { exit_code: 2, stderr: "hang-the-weights: {message} (see --help)\n" }
 }
 
 test "the sheets are saved under the puzzle's number" with scenarios {
@@ -48,10 +94,10 @@ test "a random puzzle can be made again from its number" with scenarios {
 
 test "a random number doesn't replace an earlier puzzle" with scenarios {
   with_tool(() => {
-    earlier = save_and_read("1 2 3 --seed 7")
+    earlier = save_and_read("1 2 3", seed: 7)
     Random.below.answer_next(7)
     expect run_command("4 5 6").exit_code == 0
-    expect read_sheets() == earlier
+    expect read_pair(seed: 7) == earlier
   })
 }
 
@@ -67,9 +113,9 @@ test "a random number passes over a puzzle or a key that's on its own" with scen
 test "another puzzle with the same number doesn't replace the one that's saved" with scenarios {
   other = each("1 2 3 4 --easy", "1 2 3 4 --hints 2", "1 2 3 5")
   with_tool(() => {
-    earlier = save_and_read("1 2 3 4 --seed 7")
+    earlier = save_and_read("1 2 3 4", seed: 7)
     outcome = run_command("{other} --seed 7")
-    expect read_sheets() == earlier
+    expect read_pair(seed: 7) == earlier
     expect outcome.exit_code == 1 and outcome.stdout == ""
   })
 }
@@ -78,8 +124,8 @@ test "a number can be asked for again, but takes --replace to get other sheets" 
   paths = "puzzles/12-puzzle.svg\npuzzles/12-key.svg\n"
   mixed = CommandResult { stdout: "No. 12: 7 weights on 4 arms, with 0 revealed\n{paths}" }
   easy = CommandResult { stdout: "No. 12: 7 weights on 6 arms, with 0 revealed\n{paths}" }
-  puzzle_differs = "puzzles/12-puzzle.svg differs from what this run would save"
-  key_differs = "puzzles/12-key.svg differs from what this run would save"
+  puzzle_differs = differs("puzzles/12-puzzle.svg")
+  key_differs = differs("puzzles/12-key.svg")
   with_tool(() => {
     expect run_command("1 2 3 4 5 6 7 --seed 12") == mixed
     expect run_command("1 2 3 4 5 6 7 --seed 12 --easy")
@@ -98,24 +144,22 @@ test "an easy sheet that doesn't say so, as older ones don't, counts as differen
       "puzzles/7-puzzle.svg",
       sheet.puzzle_page(made.question(), Number { seed: 7 }, :mixed),
     )
-    expect run_command("1 2 3 4 --seed 7 --easy")
-      == refused("puzzles/7-puzzle.svg differs from what this run would save")
+    expect run_command("1 2 3 4 --seed 7 --easy") == refused(differs("puzzles/7-puzzle.svg"))
   })
 }
 
 test "--replace is fine if there's nothing to replace" with scenarios {
   with_tool(() => {
-    replaced = save_and_read("1 2 --seed 7 --replace")
-    expect replaced.0 is not none and replaced.1 is not none
-    expect save_and_read("1 2 --seed 7") == replaced
+    replaced = save_and_read("1 2 --replace", seed: 7)
+    expect replaced.puzzle is not none and replaced.key is not none
+    expect save_and_read("1 2", seed: 7) == replaced
   })
 }
 
 test "a key on its own is kept, in any folder" with scenarios {
   with_tool(() => {
     write_file("week1/3-key.svg", "last week's key\n")
-    expect run_command("1 2 3 --seed 3 --out week1")
-      == refused("week1/3-key.svg differs from what this run would save")
+    expect run_command("1 2 3 --seed 3 --out week1") == refused(differs("week1/3-key.svg"))
     expect read_file("week1/3-key.svg") == "last week's key\n"
     expect read_file("week1/3-puzzle.svg") is none
   })
@@ -148,15 +192,11 @@ test "a link that leads out doesn't get the advice to replace a folder too" with
   with_tool(() => {
     io.make_folders("puzzles/7-key.svg")
     file_details.make_symlink("../taken", "puzzles/7-puzzle.svg")
-    expect run_command("1 2 --seed 7") == blocked(
-      "puzzles/7-puzzle.svg is a link that leads out of the folder; puzzles/7-key.svg is a folder"
+    expect run_command("1 2 --seed 7") == refused(
+      "puzzles/7-puzzle.svg is a link that leads out of the folder; puzzles/7-key.svg is a folder",
+      replace_not_advised,
     )
   })
-}
-
-fn refused(obstacles: Str) -> CommandResult {
-  advice = "Nothing was changed. Use another number, another folder or --replace."
-  CommandResult { exit_code: 1, stderr: "hang-the-weights: {obstacles}. {advice}\n" }
 }
 
 test "one sheet of a set is saved under its own number, beside others with that seed"
@@ -187,13 +227,13 @@ test "two weights make one sheet, in a folder that's made for it" with scenarios
 test "a sheet takes --replace to get other hints, and that replaces only its own pair"
     with scenarios {
   with_tool(() => {
-    single = save_and_read("1 2 --seed 7")
+    single = save_and_read("1 2", seed: 7)
     expect run_command("1 2 --seed 7 --sheet 1").exit_code == 0
     expect run_command("1 2 --seed 7 --sheet 1 --hints 1")
-      == refused("puzzles/7-1-puzzle.svg differs from what this run would save")
+      == refused(differs("puzzles/7-1-puzzle.svg"))
     expect run_command("1 2 --seed 7 --sheet 1 --hints 1 --replace").exit_code == 0
     expect run_command("1 2 --seed 7 --sheet 1 --hints 1").exit_code == 0
-    expect read_sheets() == single
+    expect read_pair(seed: 7) == single
   })
 }
 
@@ -202,11 +242,10 @@ test "a set is saved as two files, and a larger set differs from it" with scenar
     stdout: "No. 12: a set of 30 puzzles with 6 weights\npuzzles/12-set-puzzles.html\npuzzles/12-set-keys.html\n",
   }
 
-  differs = "differs from what this run would save"
   with_tool(() => {
     expect run_command("1 2 3 4 5 6 --set 30 --seed 12") == saved
     expect run_command("1 2 3 4 5 6 --set 31 --seed 12")
-      == refused("puzzles/12-set-puzzles.html {differs}; puzzles/12-set-keys.html {differs}")
+      == refused("{differs("puzzles/12-set-puzzles.html")}; {differs("puzzles/12-set-keys.html")}")
     expect run_command("1 2 3 4 5 6 --sheet 31 --seed 12 --easy --hints 2").exit_code == 0
 
     sheets = class_set.make([1, 2, 3, 4, 5, 6], :mixed, 0, 12, 30)
@@ -222,8 +261,7 @@ test "a file of keys that lacks its stars counts as different" with scenarios {
     expect run_command(command).exit_code == 0
     keys = read_file("puzzles/12-set-keys.html") else panic("it wasn't saved")
     write_file("puzzles/12-set-keys.html", keys.replace("*<", "<"))
-    expect run_command(command)
-      == refused("puzzles/12-set-keys.html differs from what this run would save")
+    expect run_command(command) == refused(differs("puzzles/12-set-keys.html"))
   })
 }
 
@@ -241,8 +279,7 @@ test "a set takes --replace to save over its keys, and leaves other files alone"
   with_tool(() => {
     for name in others { write_file("puzzles/{name}", name) }
     write_file("puzzles/9-set-keys.html", "last year's keys\n")
-    expect run_command(command)
-      == refused("puzzles/9-set-keys.html differs from what this run would save")
+    expect run_command(command) == refused(differs("puzzles/9-set-keys.html"))
     expect read_file("puzzles/9-set-puzzles.html") is none
     expect run_command("{command} --replace") == CommandResult {
       stdout: "No. 9: a set of 15 puzzles with 4 weights\npuzzles/9-set-puzzles.html\npuzzles/9-set-keys.html\n",
@@ -286,8 +323,7 @@ test "a shown weight makes another puzzle, which is saved by the usual rules" wi
 
   with_tool(() => {
     expect run_command("{command} --show 6") == saved
-    expect run_command("{command} --show 5")
-      == refused("puzzles/12-puzzle.svg differs from what this run would save")
+    expect run_command("{command} --show 5") == refused(differs("puzzles/12-puzzle.svg"))
     expect run_command("{command} --show 5 --replace") == saved
     expect read_file("puzzles/12-key.svg")
       == sheet.key_page(maker.make(samples.one_to(6), :mixed, 0, 12), Number { seed: 12 }, :mixed)
@@ -346,9 +382,9 @@ test "--show has to be one of the weights" with scenarios {
 test "--show can't fill the last pan, and nothing is replaced if it would" with scenarios {
   options = each("--show 1 --show 2 --show 3", "--hints 2 --show 2")
   with_tool(() => {
-    earlier = save_and_read("1 2 3 --seed 7")
+    earlier = save_and_read("1 2 3", seed: 7)
     expect run_command("1 2 3 --seed 7 {options} --replace") == too_many_shown("7")
-    expect read_sheets() == earlier
+    expect read_pair(seed: 7) == earlier
   })
 }
 
@@ -365,10 +401,6 @@ test "a set is refused if --show would fill any one sheet, but its others can be
       stdout: "No. 7-3: 3 weights on 2 arms, with 2 revealed\npuzzles/7-3-puzzle.svg\npuzzles/7-3-key.svg\n",
     }
   })
-}
-
-fn mistaken(message: Str) -> CommandResult {
-  CommandResult { exit_code: 2, stderr: "hang-the-weights: {message} (see --help)\n" }
 }
 
 fn too_many_shown(label: Str) -> CommandResult {
@@ -439,7 +471,7 @@ test "--replace replaces a puzzle and a key that are read-only" with scenarios {
     file_details.chmod("puzzles/12-puzzle.svg", 0o444)
     file_details.chmod("puzzles/12-key.svg", 0o444)
     expect run_command("1 2 3 4 5 6 --seed 12 --hints 2")
-      == refused("puzzles/12-puzzle.svg differs from what this run would save")
+      == refused(differs("puzzles/12-puzzle.svg"))
     expect run_command("1 2 3 4 5 6 --seed 12 --hints 2 --replace").exit_code == 0
     expect run_command("1 2 3 4 5 6 --seed 12 --hints 2").exit_code == 0
   })
@@ -452,39 +484,40 @@ test "a folder with either name stops a run, and --replace isn't advised" with s
     (" --sheet 7", "puzzles/12-7-key.svg", "puzzles/12-7-puzzle.svg"),
   )
 
-  differs = "differs from what this run would save"
   with_tool(() => {
     write_file(file, "last week's\n")
     write_file("{folder}/notes.txt", "my notes\n")
     expect run_command("1 2 3 4 5 6 --seed 12{options} --replace")
-      == blocked("{folder} is a folder")
+      == refused("{folder} is a folder", replace_not_advised)
 
-    var obstacles: List<Text> = ["{file} {differs}", "{folder} is a folder"]
+    var obstacles: List<Text> = [differs(file), "{folder} is a folder"]
     if file.contains("key") { obstacles.reverse() }
-    expect run_command("1 2 3 4 5 6 --seed 12{options}") == blocked(obstacles.join("; "))
+    expect run_command("1 2 3 4 5 6 --seed 12{options}")
+      == refused(obstacles.join("; "), replace_not_advised)
     expect read_file(file) == "last week's\n" and read_file("{folder}/notes.txt") == "my notes\n"
   })
 }
 
-fn blocked(obstacles: Str) -> CommandResult {
-  advice = "Nothing was changed. Use another number or another folder."
-  CommandResult { exit_code: 1, stderr: "hang-the-weights: {obstacles}. {advice}\n" }
-}
+test "a full disk that stops --replace leaves no puzzle without its own key, and says so"
+    with scenarios {
+  (options, puzzle, key) = each(
+    ("", "puzzles/7-puzzle.svg", "puzzles/7-key.svg"),
+    (" --set 2", "puzzles/7-set-puzzles.html", "puzzles/7-set-keys.html"),
+  )
 
-test "a full disk that stops --replace says that the puzzle is gone" with scenarios {
+  earlier_key: Text? = each(some("its key"), none)
   with_tool(() => {
-    earlier = save_and_read("1 2 --seed 7")
+    write_file(puzzle, "an earlier puzzle")
+    if earlier_key is some(text) { write_file(key, text) }
     scenarios.main_host().edit_disk(disk => { disk.free_bytes = 0 })
-    expect run_command("1 2 3 --seed 7 --replace") == CommandResult {
+    expect run_command("1 2 3 --seed 7{options} --replace") == CommandResult {
       exit_code: 1,
-      stderr: "hang-the-weights: puzzles/7-key.svg: the disk is full. {gone}\n",
+      stderr: "hang-the-weights: {key}: the disk is full. {gone}\n",
     }
 
-    expect read_sheets() == (none, earlier.1)
+    expect read_file(puzzle) is none and read_file(key) == earlier_key
   })
 }
-
-const gone = "The old puzzle is gone, if there was one."
 
 // What may have a sheet's name when --replace comes to it.
 type Occupant =
@@ -527,24 +560,8 @@ fn occupy(at_puzzle: Occupant, at_key: Occupant) {
   at_key.put("puzzles/7-key.svg", partner: "7-puzzle.svg")
 }
 
-// Replaces number 7, and returns what the run says if it fails.
-fn replace_seven() -> Text? {
-  options = Options {
-    weights: [1, 2],
-    seed: 7,
-    show: [],
-    easy: false,
-    set_size: none,
-    place: none,
-    out: none,
-    replace: true,
-  }
-
-  with Stdout = system.FakeStdout.new() {
-    make_and_save(options) catch e { return "{e}" }
-  }
-
-  none
+fn replace_pair(seed: Size) -> Text? {
+  failure_of(Options { ..options_for([1, 2]), seed, replace: true })
 }
 
 data Entry { name: Text, kind: system.FileKind, inode: Int, mode: Int, contents: List<u8>? }
@@ -569,7 +586,7 @@ test "--replace saves both sheets over anything but a folder, and touches nothin
   (at_puzzle, at_key) = (each(Occupant.all), each(Occupant.all))
   occupy(at_puzzle, at_key)
   before = everything(Fs.files)
-  failure = replace_seven()
+  failure = replace_pair(seed: 7)
 
   if at_puzzle is :empty_folder or at_key is :empty_folder {
     message = failure else panic("a folder was replaced")
@@ -592,7 +609,7 @@ test "a key that's replaced is as private as it was, and its owner can use it"
   (before, after) = each((0o600, 0o600), (0o640, 0o640), (0o400, 0o600), (0o444, 0o644), (0, 0o600))
   occupy(:file, :file)
   file_details.chmod("puzzles/7-key.svg", before)
-  expect replace_seven() is none
+  expect replace_pair(seed: 7) is none
   expect file_details.metadata("puzzles/7-key.svg", follow: false)?.mode == after
 }
 
@@ -607,7 +624,7 @@ test "wherever the disk fails, --replace has changed nothing or says that the pu
   most_calls = 100
   Fs.failing_calls = [each(0..=most_calls)] + List.filled(if stays_broken { 99 } else { 0 }, 0)
   is_last = Fs.failing_calls[0] == most_calls
-  failure = replace_seven()
+  failure = replace_pair(seed: 7)
   Fs.failing_calls = []
 
   // A save that fails may not be able to remove its hidden draft.
@@ -618,26 +635,6 @@ test "wherever the disk fails, --replace has changed nothing or says that the pu
     expect after == before or message.contains(gone)
     if not stays_broken { expect after != before or not message.contains(gone) }
   }
-}
-
-test "no set's puzzles are left without their own keys" with scenarios {
-  with_tool(() => {
-    write_file("puzzles/7-set-puzzles.html", "earlier puzzles")
-    write_file("puzzles/7-set-keys.html", "their keys")
-    scenarios.main_host().edit_disk(disk => { disk.free_bytes = 0 })
-    outcome = run_command("1 2 3 --set 2 --seed 7 --replace")
-    expect outcome.exit_code == 1 and outcome.stderr.contains(gone)
-    expect read_file("puzzles/7-set-puzzles.html") is none
-  })
-}
-
-test "no puzzle is left without its own key" with scenarios {
-  with_tool(() => {
-    write_file("puzzles/7-puzzle.svg", "an earlier puzzle")
-    scenarios.main_host().edit_disk(disk => { disk.free_bytes = 0 })
-    expect run_command("1 2 3 --seed 7 --replace").exit_code == 1
-    expect read_file("puzzles/7-puzzle.svg") is none
-  })
 }
 
 test "two runs with the same number don't mix their sheets" with scenarios {
@@ -655,57 +652,38 @@ AlwaysZero is Random {
 
 test "runs that draw the same number at once all keep their sheets"
     with Random = AlwaysZero {}, Fs, Disk, FileInfo, FileControl = FakeDisk.new() {
-  options = Options {
-    weights: [1, 2],
-    seed: none,
-    show: [],
-    set_size: none,
-    place: none,
-    easy: false,
-    out: none,
-    replace: false,
-  }
-
-  _ = tasks.map([1, 2, 3], _ => make_and_save(options))
+  options = options_for([1, 2])
+  expect tasks.map([1, 2, 3], _ => failure_of(options)).all(failure => failure is none)
   expect io.list_names("puzzles")
     == ["0-key.svg", "0-puzzle.svg", "1-key.svg", "1-puzzle.svg", "2-key.svg", "2-puzzle.svg"]
 }
 
 test "sets that draw the same number at once both keep their files"
     with Random = AlwaysZero {}, Fs, Disk, FileInfo, FileControl = FakeDisk.new() {
-  options = Options {
-    weights: [1, 2, 3],
-    seed: none,
-    show: [],
-    easy: false,
-    set_size: 2,
-    place: none,
-    out: none,
-    replace: false,
-  }
-
-  _ = tasks.map([1, 2], _ => make_and_save(options))
+  options = Options { ..options_for([1, 2, 3]), set_size: 2 }
+  expect tasks.map([1, 2], _ => failure_of(options)).all(failure => failure is none)
   expect io.list_names("puzzles")
     == ["0-set-keys.html", "0-set-puzzles.html", "1-set-keys.html", "1-set-puzzles.html"]
 }
 
 test "a crash or a failing disk never leaves a puzzle beside the wrong key" with scenarios {
   with_tool(() => {
-    earlier = save_and_read("1 2 3 --seed 7")
+    earlier = save_and_read("1 2 3", seed: 7)
     made = maker.make([4, 5], :mixed, 0, 7)
-    later = (
-      some(sheet.puzzle_page(made.question(), Number { seed: 7 }, :mixed)),
-      some(sheet.key_page(made, Number { seed: 7 }, :mixed)),
-    )
+    later = Pair<Text?> {
+      puzzle: sheet.puzzle_page(made.question(), Number { seed: 7 }, :mixed),
+      key: sheet.key_page(made, Number { seed: 7 }, :mixed),
+    }
+
     outcome = simulate(() => run_command("4 5 --seed 7 --replace"))
-    saved = read_sheets()
+    saved = read_pair(seed: 7)
     if outcome.exit_code == 0 {
       expect saved == later
     } else {
       expect saved == earlier
         or saved == later
-        or saved == (none, earlier.1)
-        or saved == (none, later.1)
+        or saved == Pair { ..earlier, puzzle: none }
+        or saved == Pair { ..later, puzzle: none }
     }
 
     // A run that's killed says nothing.
@@ -716,7 +694,7 @@ test "a crash or a failing disk never leaves a puzzle beside the wrong key" with
 test "a lost sheet can be made again, whatever crashes or fails on the way" with scenarios {
   lost = each("puzzles/7-puzzle.svg", "puzzles/7-key.svg")
   with_tool(() => {
-    _ = save_and_read("1 2 --seed 7")
+    _ = save_and_read("1 2", seed: 7)
     scenarios.remove_file(lost)
     scenarios.check_all_or_nothing("1 2 --seed 7")
   })
@@ -725,19 +703,10 @@ test "a lost sheet can be made again, whatever crashes or fails on the way" with
 test "a crash or a failing disk never lets another puzzle past a saved sheet" with scenarios {
   lost = each("puzzles/7-puzzle.svg", "puzzles/7-key.svg", "neither")
   with_tool(() => {
-    _ = save_and_read("1 2 --seed 7")
+    _ = save_and_read("1 2", seed: 7)
     if lost != "neither" { scenarios.remove_file(lost) }
-    earlier = read_sheets()
+    earlier = read_pair(seed: 7)
     outcome = simulate(() => run_command("4 5 --seed 7"))
-    expect outcome.exit_code != 0 and outcome.stdout == "" and read_sheets() == earlier
+    expect outcome.exit_code != 0 and outcome.stdout == "" and read_pair(seed: 7) == earlier
   })
-}
-
-fn save_and_read(arguments: Str) -> (Text?, Text?) {
-  expect run_command(arguments).exit_code == 0
-  read_sheets()
-}
-
-fn read_sheets() -> (Text?, Text?) {
-  (read_file("puzzles/7-puzzle.svg"), read_file("puzzles/7-key.svg"))
 }

@@ -1,6 +1,4 @@
-import ./samples { count_solutions, level_weight, one_to, weights_from }
-
-const quick = Effort { pans_to_build: 100, pans_to_weigh: 20_000 }
+import ./samples { count_solutions, level_weight, one_to, quick, weights_from }
 
 test "any weights make a puzzle that balances and leaves pans to fill" (
   numbers: List<Weight>,

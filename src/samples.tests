@@ -1,5 +1,9 @@
 // Mobiles that were worked out by hand, and a slow, plain solver, for the tests of several modules.
+import ./maker { Effort }
 import ./mobile { Hook, Mobile, Weight }
+
+// Enough effort for a test that doesn't mind how good the mobile looks.
+pub const quick = Effort { pans_to_build: 100, pans_to_weigh: 20_000 }
 
 pub fn pan_at(position: Int, pan: Size) -> Hook { Hook { position, load: :pan(pan) } }
 
