@@ -6,8 +6,10 @@ import server/scenarios { CommandResult, read_file, run_command, write_file }
 import ./main { gone, read_pair, save_and_read, with_tool }
 import ./maker
 import ./naming { Pair }
-import ./occupants { Occupant, apart_from_seven, everything, occupy, replace_pair }
-import ./saving { sample_files, sample_pages, save_missing }
+import ./occupants {
+  Occupant, apart_from_sample, everything, occupy, replace_sample, sample_files, sample_pages,
+}
+import ./saving { save_missing }
 import ./sheet { Number }
 
 test "a lost sheet can be made again, whatever crashes or fails on the way" with scenarios {
@@ -69,8 +71,8 @@ test "a full disk that stops --replace leaves no puzzle without its own key, and
 
 test "wherever the disk fails, --replace has changed nothing or says that the puzzle is gone"
     with Fs, Disk, FileInfo, FileControl = FakeDisk.new() {
-  at_key = each(Occupant.nobody, Occupant.file, Occupant.read_only, Occupant.link_within)
-  occupy(each(Occupant.nobody, Occupant.file), at_key)
+  at_key = each(Occupant.nobody, Occupant.earlier, Occupant.read_only, Occupant.link_within)
+  occupy(each(Occupant.nobody, Occupant.earlier), at_key)
   before = everything(Fs.files)
 
   // One call fails, or every call from then on does.
@@ -78,12 +80,12 @@ test "wherever the disk fails, --replace has changed nothing or says that the pu
   most_calls = 100
   Fs.failing_calls = [each(0..=most_calls)] + List.filled(if stays_broken { 99 } else { 0 }, 0)
   is_last = Fs.failing_calls[0] == most_calls
-  failure = replace_pair(seed: 7)
+  failure = replace_sample()
   Fs.failing_calls = []
 
   // A save that fails may not be able to remove its hidden draft.
   after = everything(Fs.files).filter(entry => not entry.name.starts_with("puzzles/."))
-  expect apart_from_seven(after) == apart_from_seven(before)
+  expect apart_from_sample(after) == apart_from_sample(before)
   if failure is some(message) {
     expect not is_last  // Otherwise the run has later calls, which were never made to fail.
     expect after == before or message.contains(gone)

@@ -7,9 +7,7 @@ import ./booklet
 import ./class_set
 import ./handout { questions }
 import ./main { differs, read_pair, refused, replace_not_advised, save_and_read, with_tool }
-import ./maker
-import ./occupants { Occupant, apart_from_seven, everything, occupy, replace_pair }
-import ./sheet { Number }
+import ./occupants { Occupant, apart_from_sample, everything, occupy, replace_sample, sample_pages }
 
 test "a number can be asked for again, but takes --replace to get other sheets" with scenarios {
   paths = "puzzles/12-puzzle.svg\npuzzles/12-key.svg\n"
@@ -103,10 +101,11 @@ test "a folder with either name stops a run, and --replace isn't advised" with s
 
 test "--replace saves both sheets over anything but a folder, and touches nothing else"
     with Fs, Disk, FileInfo, FileControl = FakeDisk.new() {
-  (at_puzzle, at_key) = (each(Occupant.all), each(Occupant.all))
+  within_reach = Occupant.all.filter(occupant => occupant is not :out_of_reach)
+  (at_puzzle, at_key) = (each(within_reach), each(within_reach))
   occupy(at_puzzle, at_key)
   before = everything(Fs.files)
-  failure = replace_pair(seed: 7)
+  failure = replace_sample()
 
   if at_puzzle is :empty_folder or at_key is :empty_folder {
     message = failure else panic("a folder was replaced")
@@ -114,22 +113,21 @@ test "--replace saves both sheets over anything but a folder, and touches nothin
     expect message.contains("7-key.svg is a folder") == (at_key is :empty_folder)
     expect not message.contains("--replace") and everything(Fs.files) == before
   } else {
-    expect failure is none and apart_from_seven(everything(Fs.files)) == apart_from_seven(before)
+    expect failure is none and apart_from_sample(everything(Fs.files)) == apart_from_sample(before)
 
     // A Folder follows no link.
-    (folder, made) = (io.Folder.open_to_read("puzzles"), maker.make([1, 2], :mixed, 0, 7))
-    expect folder.read_text("7-puzzle.svg")
-      == sheet.puzzle_page(made.question(), Number { seed: 7 }, :mixed)
-    expect folder.read_text("7-key.svg") == sheet.key_page(made, Number { seed: 7 }, :mixed)
+    folder = io.Folder.open_to_read("puzzles")
+    expect folder.read_text("7-puzzle.svg") == sample_pages.puzzle
+    expect folder.read_text("7-key.svg") == sample_pages.key
   }
 }
 
 test "a key that's replaced is as private as it was, and its owner can use it"
     with Fs, Disk, FileInfo, FileControl = FakeDisk.new() {
   (before, after) = each((0o600, 0o600), (0o640, 0o640), (0o400, 0o600), (0o444, 0o644), (0, 0o600))
-  occupy(:file, :file)
+  occupy(:earlier, :earlier)
   file_details.chmod("puzzles/7-key.svg", before)
-  expect replace_pair(seed: 7) is none
+  expect replace_sample() is none
   expect file_details.metadata("puzzles/7-key.svg", follow: false)?.mode == after
 }
 

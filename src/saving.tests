@@ -1,8 +1,11 @@
 // Tests of saving without --replace. The others are in replacing.tests and failing_disks.tests.
 import system { FakeDisk }
 import server/scenarios { CommandResult, read_file, run_command, write_file }
-import ./main { differs, read_pair, refused, save_and_read, with_tool }
+import ./main {
+  differs, read_pair, refused, replace_advised, replace_not_advised, save_and_read, with_tool,
+}
 import ./maker
+import ./occupants { Occupant, occupy, sample_files, sample_pages }
 import ./sheet { Number }
 
 test "a folder that can't be made is reported" with scenarios {
@@ -64,60 +67,47 @@ test "either file of a set can be made again beside the other" with scenarios {
   })
 }
 
-// What a file may hold before a run, compared with the sheet that the run would save there.
-type Before = missing | same | empty | shorter | longer | altered | unreadable
-
-fn Before.contents(self, page: Str) -> List<u8>? {
-  match self {
-    :missing => none
-    :same | :unreadable => copy page.bytes
-    :empty => List<u8>()
-    :shorter => copy page.bytes[..page.size - 1]
-    :longer => concat([page, "\n"])
-    :altered => page.bytes.upper_ascii()
+// What a run says of an occupant, or none if it's no obstacle.
+fn complaint(occupant: Occupant, path: Str) -> Text? {
+  match occupant {
+    :nobody | :same => none
+    :empty | :shorter | :longer | :altered | :earlier | :read_only | :link_within => differs(path)
+    :out_of_reach | :unreadable | :write_only => "can't read {path}: access is denied"
+    :pipe => "can't read {path}: it's a pipe, a socket or a device that can't be used here"
+    :link_to_folder => "can't read {path}: it's a folder"
+    :broken_link => "can't read {path}: no such file or folder"
+    :link_out => "{path} is a link that leads out of the folder"
+    :empty_folder => "{path} is a folder"
+    :link_to_partner => panic("that depends on the partner")
   }
 }
 
-pub fn sample_files() -> Pair<File> { naming.for_one("puzzles", Number { seed: 7 }) }
+// Returns what the run says if it fails.
+fn save_missing_sample() -> Text? {
+  save_missing(sample_files(), sample_pages) catch e { return "{e}" }
+  none
+}
 
-pub const sample_pages: Pair<Text> = Pair { puzzle: "a puzzle", key: "its key" }
-
-test "whatever the two files hold, either both sheets end up saved or nothing is touched"
+test "whatever has the two names, either both pages end up saved or nothing is touched"
     with Fs, Disk, FileInfo, FileControl = FakeDisk.new() {
-  (files, pages) = (sample_files(), sample_pages)
-  cases = [
-    (files.puzzle.path(), pages.puzzle, each(Before.all)),
-    (files.key.path(), pages.key, each(Before.all)),
-  ]
+  independent = Occupant.all.filter(occupant => occupant is not :link_to_partner)
+  (at_puzzle, at_key) = (each(independent), each(independent))
+  occupy(at_puzzle, at_key)
+  (files, changes) = (Fs.files, Fs.changes_tried)
+  failure = save_missing_sample()
 
-  io.make_folders("puzzles")
-  for (path, page, before) in cases {
-    if before.contents(page) is some(contents) { io.save(path, contents) }
-    if before is :unreadable { Fs.denied.push("{path}") }
-  }
-
-  (saved, changes) = (Fs.files, Fs.changes_tried)
-
-  obstacles = cases.filter_map(((path, page, before)) => match before {
-    :missing | :same => none
-    :unreadable => some("can't read {path}: access is denied")
-    else => some("{path} differs from what this run would save")
-  })
-
-  if obstacles.is_empty() {
-    save_missing(files, pages)
-    expect io.read_text(files.puzzle.path()) == pages.puzzle
-      and io.read_text(files.key.path()) == pages.key
+  complaints = [
+    complaint(at_puzzle, "puzzles/7-puzzle.svg"),
+    complaint(at_key, "puzzles/7-key.svg"),
+  ].filter_map(each => each)
+  if complaints.is_empty() {
+    expect failure is none
+    expect io.read_text("puzzles/7-puzzle.svg") == sample_pages.puzzle
+    expect io.read_text("puzzles/7-key.svg") == sample_pages.key
   } else {
-    message = {
-      save_missing(files, pages)
-      ""
-    } catch e {
-      "{e}"
-    }
-
-    expect message
-      == "{obstacles.join("; ")}. Nothing was changed. Use another number, another folder or --replace."
-    expect Fs.files == saved and Fs.changes_tried == changes
+    has_folder = at_puzzle is :empty_folder or at_key is :empty_folder
+    advice = if has_folder { replace_not_advised } else { replace_advised }
+    expect failure == "{complaints.join("; ")}. {advice}"
+    expect Fs.files == files and Fs.changes_tried == changes
   }
 }
