@@ -4,7 +4,8 @@ import os
 import pathlib
 import random
 import shutil
-import subprocess
+
+import program
 
 TOP = pathlib.Path.cwd().resolve()
 ADVICE = "Nothing was changed. Use another number, another folder or --replace."
@@ -28,8 +29,7 @@ UNREADABLE = ["nowhere", "loop", "sub", ".", f"{TOP}/help", "copy/..", "nowhere/
 
 
 def run(*options):
-    command = [os.environ["PROGRAM"], "1", "2", "3", "--seed", "7", *options]
-    return subprocess.run(command, capture_output=True, text=True)
+    return program.run(1, 2, 3, "--seed", 7, *options)
 
 
 def everything():

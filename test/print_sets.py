@@ -13,6 +13,9 @@ import subprocess
 import sys
 import zlib
 
+import program
+from program import contents, one_to
+
 PAPERS = {"Letter": (8.5, 11), "A4": (8.27, 11.69), "A4 on its side": (11.69, 8.27)}  # Inches.
 MARGIN = 18  # Points, as are all lengths in a PDF.
 SLACK = 1.5  # Chromium rounds the paper and its margins to whole pixels.
@@ -21,10 +24,10 @@ SLACK = 1.5  # Chromium rounds the paper and its margins to whole pixels.
 class Browser:
     """Chromium, which takes DevTools commands on file descriptor 3, and answers on 4."""
 
-    def __init__(self, program):
+    def __init__(self, executable):
         flags = "--headless --no-sandbox --remote-debugging-pipe --user-data-dir=profile"
         self.process = subprocess.Popen(
-            ["sh", "-c", f'exec "$0" {flags} 3<&0 4>&1 >chromium.log 2>&1', program],
+            ["sh", "-c", f'exec "$0" {flags} 3<&0 4>&1 >chromium.log 2>&1', executable],
             stdin=subprocess.PIPE,
             stdout=subprocess.PIPE,
         )
@@ -53,7 +56,7 @@ class Browser:
         return next(each for each in self.messages() if each.get("id") == sent)["result"]
 
     def open(self, path):
-        self.send("Page.navigate", url=pathlib.Path(path).resolve().as_uri())
+        self.send("Page.navigate", url=path.resolve().as_uri())
         next(each for each in self.messages() if each.get("method") == "Page.loadEventFired")
 
     def print(self, inches):
@@ -91,7 +94,7 @@ def filled_boxes(commands):
 
 
 def check_printing(browser, path):
-    html = pathlib.Path(path).read_text(encoding="utf-8")
+    html = contents(path)
     sizes = [tuple(map(float, each)) for each in re.findall(r'viewBox="0 0 (\d+) (\d+)"', html)]
     browser.open(path)
     for paper, inches in PAPERS.items():
@@ -117,18 +120,18 @@ if not chromium:
 
 signal.signal(signal.SIGALRM, lambda *_: sys.exit("Chromium took too long"))
 signal.alarm(300)
+
+usual = program.save(*one_to(6), "--set", 30, "--seed", 12)
+smallest = program.save(1, 2, 3, "--set", 2, "--seed", 3)
+
+# The most weights make both wide and tall sheets, and a star makes the longest page to mark from.
+largest = program.save(*one_to(20), "--set", 40, "--seed", 20, "--easy")
+assert "* Two pans" in contents(largest.key), "no 40 rows had a star"
+
 browser = Browser(chromium)
 try:
-    # A usual class, the smallest set, and the most weights, which make both wide and tall sheets.
-    for arguments in [
-        [*range(1, 7), "--set", 30, "--seed", 12],
-        [1, 2, 3, "--set", 2, "--seed", 3],
-        [*range(1, 21), "--set", 40, "--seed", 20, "--easy"],
-    ]:
-        summary = subprocess.check_output([os.environ["PROGRAM"], *map(str, arguments)], text=True)
-        for path in summary.splitlines()[1:]:
-            check_printing(browser, path)
-
-    assert "* Two pans" in pathlib.Path(path).read_text(encoding="utf-8"), "no 40 rows had a star"
+    for saved in (usual, smallest, largest):
+        check_printing(browser, saved.puzzle)
+        check_printing(browser, saved.key)
 finally:
     browser.close()

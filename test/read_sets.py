@@ -1,29 +1,18 @@
 #!/usr/bin/env python3
 """Runs $PROGRAM with --set, holds each sheet to read_sheets.py's rules, and checks a set's own."""
 import itertools
-import os
-import pathlib
 import random
 import re
-import subprocess
 
 import ink
+import program
 import read_sheets
-from read_sheets import one_to
+from program import contents, one_to, showing
 
 STAR_NOTE = "* Two pans are almost in line. Mark this sheet from its full key."
 
 # What's around the pictures in every puzzles' file, apart from the title.
 frames = set()
-
-
-def run(*arguments):
-    command = [os.environ["PROGRAM"], *map(str, arguments)]
-    return subprocess.check_output(command, text=True).splitlines()
-
-
-def contents(path):
-    return pathlib.Path(path).read_text(encoding="utf-8")
 
 
 def pictures(html):
@@ -78,20 +67,20 @@ def check(weights, size, seed, is_easy=False, hints=0, shown=()):
     global ties, stars
     print("checking", weights, size, seed, is_easy, hints, shown)
     options = [*weights, "--seed", seed, "--hints", hints, "--replace"] + ["--easy"] * is_easy
-    summary, *paths = run(*options, "--set", size)
-    hinted = [read_sheets.crossed_off(ink.parse(each)) for each in pictures(contents(paths[0]))]
+    saved = program.save(*options, "--set", size)
+    hinted = [read_sheets.crossed_off(ink.parse(each)) for each in pictures(contents(saved.puzzle))]
     assert all(len(revealed) == hints for revealed in hinted)
     if shown:
-        plain_keys = contents(paths[1])
-        options += read_sheets.showing(shown)
-        summary, *paths = run(*options, "--set", size)
-        assert contents(paths[1]) == plain_keys, "--show changed a key"
+        plain_keys = contents(saved.key)
+        options += showing(shown)
+        saved = program.save(*options, "--set", size)
+        assert contents(saved.key) == plain_keys, "--show changed a key"
 
-    assert summary == f"No. {seed}: a set of {size} puzzles with {len(weights)} weights"
-    puzzles, (marking, *keys) = (pictures(contents(path)) for path in paths)
+    assert saved.summary == f"No. {seed}: a set of {size} puzzles with {len(weights)} weights"
+    puzzles, (marking, *keys) = pictures(contents(saved.puzzle)), pictures(contents(saved.key))
     assert len(puzzles) == len(keys) == size
     caption = f"No. {seed} (easy)" if is_easy else f"No. {seed}"
-    check_frame(contents(paths[0]), caption)
+    check_frame(contents(saved.puzzle), caption)
 
     groupings, rows = set(), []
     for place, sources in enumerate(zip(puzzles, keys), 1):
@@ -117,10 +106,10 @@ def check(weights, size, seed, is_easy=False, hints=0, shown=()):
 
     # A sheet that's made alone is the one in the set, and its puzzle is enough to make its key.
     place = min(size, 7)
-    summary, *paths = run(*options, "--sheet", place)
-    assert summary.startswith(f"No. {seed}-{place}: {len(weights)} weights on ")
-    assert list(map(contents, paths)) == [puzzles[place - 1], keys[place - 1]]
-    read_sheets.check_key_can_be_made_again(ink.read(paths[0]), paths[1], bool(shown))
+    saved = program.save(*options, "--sheet", place)
+    assert saved.summary.startswith(f"No. {seed}-{place}: {len(weights)} weights on ")
+    assert (contents(saved.puzzle), contents(saved.key)) == (puzzles[place - 1], keys[place - 1])
+    read_sheets.check_key_can_be_made_again(ink.read(saved.puzzle), saved.key, bool(shown))
 
 
 for is_easy in (False, True):

@@ -6,12 +6,12 @@ It shares nothing with the program, so it also covers the drawing, which isn't p
 import itertools
 import math
 import os
-import pathlib
 import random
 import re
-import subprocess
 
 import ink
+import program
+from program import one_to, showing
 
 MIN_VISIBLE = 7  # Points that are fewer pixels apart are too close to tell apart.
 
@@ -199,10 +199,6 @@ def crossed_off(puzzle):
     return {int(each.label("weight")) for each in puzzle.of_class("tray") if each.of_class("used")}
 
 
-def showing(weights):
-    return [word for weight in weights for word in ("--show", str(weight))]
-
-
 def check_key_can_be_made_again(puzzle, key_path, used_show=False):
     """Loses the key, and asks for it by what's printed on the puzzle alone.
 
@@ -219,7 +215,7 @@ def check_key_can_be_made_again(puzzle, key_path, used_show=False):
     by_count = ["--hints", str(len(puzzle.of_class("used")))]
     for revealed in [by_name] if used_show else [by_name, by_count]:
         os.replace(key_path, "lost.svg")
-        subprocess.check_output([os.environ["PROGRAM"], *arguments, *revealed])
+        program.save(*arguments, *revealed)
         with open(key_path, "rb") as made_again, open("lost.svg", "rb") as lost:
             assert made_again.read() == lost.read(), "that's another puzzle's key"
 
@@ -270,13 +266,12 @@ def check_arms(top, key, weight_count, is_easy):
 
 def check(weights, seed, *options):
     print("checking", weights[:10], seed, options[:10])
-    arguments = [*map(str, weights), "--seed", str(seed), "--replace", *options]
-    summary = subprocess.check_output([os.environ["PROGRAM"], *arguments], text=True)
-    puzzle, key = (ink.read(path) for path in summary.splitlines()[1:])
+    saved = program.save(*weights, "--seed", seed, "--replace", *options)
+    puzzle, key = ink.read(saved.puzzle), ink.read(saved.key)
     clue_count = check_pair(puzzle, key, weights, seed, "--easy" in options)
-    assert f"with {clue_count} revealed" in summary
-    check_key_can_be_made_again(puzzle, summary.splitlines()[2], "--show" in options)
-    return crossed_off(puzzle), pathlib.Path(summary.splitlines()[2]).read_bytes()
+    assert f"with {clue_count} revealed" in saved.summary
+    check_key_can_be_made_again(puzzle, saved.key, "--show" in options)
+    return crossed_off(puzzle), saved.key.read_bytes()
 
 
 def check_show(weights, seed, shown, *options):
@@ -321,10 +316,6 @@ def check_pair(puzzle, key, weights, number, is_easy):
                 solutions.append([pan.weight for pan in pans])
         assert solutions == [answer]
     return len(clues)
-
-
-def one_to(count):
-    return list(range(1, count + 1))
 
 
 if __name__ == "__main__":
