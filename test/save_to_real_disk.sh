@@ -2,6 +2,19 @@
 # Runs the built program, $PROGRAM, in an empty folder, where its limits on files are enforced.
 set -eu
 
+# Takes an exit status and the program's arguments. The run has to end with that status, and what it
+# says is left in the file "message".
+expect_exit() {
+  expected=$1
+  shift
+  status=0
+  "$PROGRAM" "$@" 2> message || status=$?
+  if [ $status != "$expected" ]; then
+    echo "$*: exited with $status, not $expected" >&2
+    exit 1
+  fi
+}
+
 "$PROGRAM" 1 2 3 4 5 6 --seed 3
 "$PROGRAM" 1 2 3 4 5 6 --seed 3 --out new/folder
 cmp puzzles/3-puzzle.svg new/folder/3-puzzle.svg
@@ -21,9 +34,7 @@ mkdir odd odd/1-key.svg
 mkfifo odd/2-key.svg
 ln -s nowhere odd/3-key.svg
 for seed in 1 2 3; do
-  status=0
-  "$PROGRAM" 1 2 3 --seed $seed --out odd > output 2> message || status=$?
-  [ $status = 1 ]
+  expect_exit 1  1 2 3 --seed $seed --out odd > output
   [ ! -s output ]
   grep -q "odd/$seed-key.svg" message
 done
@@ -31,9 +42,7 @@ done
 
 # A run that can't print what it replaced has failed, so it says what became of the puzzle.
 if [ -w /dev/full ]; then
-  status=0
-  "$PROGRAM" 1 2 3 --seed 3 --replace > /dev/full 2> message || status=$?
-  [ $status = 1 ]
+  expect_exit 1  1 2 3 --seed 3 --replace > /dev/full
   grep -q "puzzle is gone" message
 fi
 
@@ -47,16 +56,12 @@ wait
 diff -r race alone
 
 # A set that the weights don't allow is a mistake, so not even its folder is made.
-status=0
-"$PROGRAM" 1 2 4 8 --set 16 --out never 2> message || status=$?
-[ $status = 2 ]
+expect_exit 2  1 2 4 8 --set 16 --out never
 [ ! -e never ]
 
 # A set is refused if --show would fill any one sheet. No hint is dropped to make room.
-status=0
-"$PROGRAM" 1 2 3 4 5 6 --set 30 --seed 1 --hints 3 --show 1 --show 2 --show 3 --out full \
-  > output 2> message || status=$?
-[ $status = 2 ]
+expect_exit 2  1 2 3 4 5 6 --set 30 --seed 1 --hints 3 --show 1 --show 2 --show 3 --out full \
+  > output
 [ ! -s output ]
 grep -q -e --show message
 [ -z "$(ls -A full)" ]
