@@ -1,55 +1,87 @@
 # Hang the Weights
 
-Makes hanging mobile puzzles about leverage. Give it a set of different whole-number weights, and it
-saves two SVG sheets. The puzzle is a branching mobile with empty pans, which only one placement of
-the weights will balance. The key shows that placement, and the arithmetic at each arm.
+This program makes puzzles about leverage for a math class. Each puzzle is a hanging mobile with
+empty pans, and a student has to put one weight in each pan so that every arm balances. A weight's
+pull is its size times its distance from the pivot, and only one placement works. You choose the
+weights, and the program saves a sheet to print and a key that shows the arithmetic at each arm.
 
-    stet build                                     # writes tmp/main
-    tmp/main 1 2 3 4 5 6 7                         # a random puzzle, saved in puzzles/
-    tmp/main 1 2 5 10 20 50 --seed 12 --out week1  # week1/12-puzzle.svg and week1/12-key.svg
-    tmp/main 1 2 3 4 5 6 7 8 --easy --hints 2
-    tmp/main 1 2 5 10 20 50 --show 50              # the 50 is already hung
-    tmp/main 1 2 3 4 5 6 --set 30 --seed 12        # a different puzzle for each of 30 students
-    tmp/main 1 2 3 4 5 6 --sheet 7 --seed 12       # the seventh of those again
+## Make a puzzle and its key
+
+Build the program once by running `stet build` in this folder, which writes it to tmp/main. Then give
+it some different whole numbers as weights. Five to twelve small ones suit a printed page.
+
+    $ tmp/main 1 2 3 4 5 6 --seed 12
+    No. 12: 6 weights on 3 arms, with 0 revealed
+    puzzles/12-puzzle.svg
+    puzzles/12-key.svg
+
+The last two lines name the files that it saved. Open each in a browser, and print it.
+
+`--seed 12` gives the puzzle its number, which is printed on both sheets. The same weights and number
+always give the same puzzle. If you leave it out, the program picks a number that's free in the
+folder.
+
+## Make a class set
+
+Add `--set` to give each student a different puzzle with the same weights.
+
+    $ tmp/main 1 2 3 4 5 6 --set 30 --seed 12
+    No. 12: a set of 30 puzzles with 6 weights
+    puzzles/12-set-puzzles.html
+    puzzles/12-set-keys.html
+
+Open each file in a browser and print it, on Letter or A4, to get one sheet on each page. Wide mobiles
+come out larger in landscape. The puzzles are headed "No. 12-1" and so on, and have a line for a name.
+No two of them have the same groups of weights below their arms. With five or more weights, every
+sheet has an arm with three hooks, unless you give `--easy`.
+
+The keys begin with a page to mark from. It lists each sheet's weights as their pans hang from left to
+right, with the higher pan first in a tie. A row has a star, as in "12-22*", if it lists a pan before
+a higher one whose middle is less than half a pan's width to its right. Those two may look in line, so
+mark that sheet from its full key.
+
+For a late student, or one who needs help, you can make one sheet by itself. This is the seventh
+sheet of that set, with two weights already hung:
+
+    $ tmp/main 1 2 3 4 5 6 --sheet 7 --seed 12 --hints 2
+    No. 12-7: 6 weights on 3 arms, with 2 revealed
+    puzzles/12-7-puzzle.svg
+    puzzles/12-7-key.svg
+
+It comes out just as it would in a set with the same options, whatever the size of that set, and
+whether or not you saved it.
+
+## Options
 
 | Option | What it does |
 |-|-|
-| `--seed N` | Makes puzzle number N, which is printed on both sheets. The same weights, number and `--easy` give the same mobile. Without it, a number is picked that's free in the folder. |
-| `--easy` | Hangs just two loads from each arm, so that a student can share out the total from the top down, with no guessing. Otherwise an arm has two or three. Both sheets say so, as in "No. 12 (easy)". |
-| `--hints N` | Reveals at least N weights. The mobile stays the same, so a class can share one key. Save each version in its own folder, since they share a number. |
-| `--show W` | Reveals the weight W, on top of whatever would be revealed without it, and on every sheet of a set. Repeat it for more, as in `--show 6 --show 2`. The mobile, the key and the heading stay the same, so save each version in its own folder. |
-| `--set N` | Makes a class set of 2 to 40 different puzzles, as two HTML files. |
-| `--sheet N` | Makes sheet N of a set by itself, as two SVG files. It needs `--seed`, and can't go with `--set`. |
-| `-o`, `--out FOLDER` | Saves there in place of puzzles/. |
-| `--replace` | Replaces the two files that this run would save, whatever they hold. It needs `--seed`. |
+| `--seed N` | It makes puzzle or set number N. The mobile depends only on the weights, the number, `--easy` and a sheet's place in its set. |
+| `--easy` | It hangs just two loads from each arm, so that a student can share out the total from the top down, with no guessing. Otherwise an arm has two or three. Both sheets are headed as in "No. 12 (easy)" whenever you give it, and only then. |
+| `--hints N` | It reveals at least N weights. |
+| `--show W` | It reveals the weight W, on top of whatever would be revealed without it, and on every sheet of a set. Repeat it for more, as in `--show 6 --show 2`. |
+| `--set N` | It makes a class set of 2 to 40 puzzles. |
+| `--sheet N` | It makes sheet N of a set by itself. It needs `--seed`, and can't go with `--set`. |
+| `-o`, `--out FOLDER` | It saves there in place of puzzles/. |
+| `--replace` | It replaces the two files that this run would save, whatever they hold. It needs `--seed`. |
 
-Without `--replace`, no saved file is changed. A sheet that's already there, byte for byte, is left
-alone, and a missing one is saved, so a lost puzzle or key can be made again beside its partner. If
-either file holds anything else or can't be read, the run names it and saves nothing.
+`--hints` and `--show` change no mobile, key or heading, so students who get different help can share
+one key. Save each version in its own folder, since they share a number.
 
-The program doesn't follow a symbolic link out of the folder that it saves in, so two folders can't
-share a key by a link. Without `--replace`, it names such a link and saves nothing, even if the link
-leads to the right sheet. A link within the folder is followed.
+`--show` has to be one of the weights, and together with the hints it has to leave a pan empty. If it
+would fill a puzzle, or any one sheet of a set, the run names that sheet and saves nothing. Ask for
+fewer hints, or show fewer weights.
 
-`--replace` replaces either file even if it's read-only, unreadable or a symbolic link. The link
-itself is replaced, and what it leads to is left alone. It never replaces a folder: if one has either
-name, the run names it and changes nothing. The old puzzle is removed first, so that it's never left
-beside the new key. If something such as a full disk then stops the run, it says that the puzzle is
-gone.
+The program exits with 2 for that or any other mistake in the command line, and with 1 if it can't
+save or refuses to.
 
-`--show` has to be one of the weights, and has to leave a pan empty once the hints are counted too.
-If it would fill a puzzle, or any one sheet of a set, the run names that sheet, saves nothing and
-exits with 2. Ask for fewer hints, or show fewer weights.
+## Limits and printed sizes
 
-A puzzle sheet has all that it takes to make its key again: the weights, the number and whether it's
-easy. To save the key beside a puzzle that reveals weights, give `--show` for each that's crossed
-off. If it was made without `--show`, `--hints` with the number that are crossed off works too. Easy
-sheets from before they were marked count as different, so remake those in another folder.
+The weights can add up to 1,000,000, and the most that allows, 1 to 1,413, takes about a second. With
+fewer than about eight weights, different numbers often give the same mobile, or its mirror image.
 
-Five to twelve small weights suit a printed page. With fewer than about eight, different numbers
-often give the same mobile, or its mirror image. The weights can add up to 1,000,000, and the most
-that allows, 1 to 1,413, takes about a second. It exits with 2 for a mistake in the command line, and
-with 1 if it can't save or refuses to.
+A set can have up to twenty weights. Two weights allow one sheet, three allow 3, four allow 15, and
+five to twenty allow 40. A set of 40 takes under a second with a few small weights, and about 12
+seconds with twenty very heavy ones.
 
 More weights print smaller, and a run doesn't warn of it. This is about how large a puzzle's distances
 print on upright Letter paper, over ten sets of 40 each:
@@ -65,96 +97,81 @@ ruling out other placements. That's rare up to 50, common at 60 and usual from 8
 starts at about 110, and nearly always happens from 120. The key's "only placement that works" then
 takes the revealed weights as given.
 
-## Class sets
+## When a file is lost, or already there
 
-`--set 30 --seed 12` saves 12-set-puzzles.html and 12-set-keys.html. Open each in a browser and print
-it, on Letter or A4, to get one sheet on each page. Wide mobiles come out larger in landscape. The
-puzzles are headed "No. 12-1" and so on, and have a line for a name. The keys begin with a page to
-mark from, which lists each sheet's weights as their pans hang from left to right, the higher pan
-first in a tie. A row has a star, as in "12-22*", if it lists a pan before a higher one whose middle
-is less than half a pan's width to its right. Those two may look in line, so mark that sheet from its
-full key. A file of keys that was saved without its stars counts as different, and takes `--replace`.
+Every run saves a pair of files, and these rules apply to that pair alone, whatever other files have
+its number. Without `--seed`, a set gets a number that no set or sheet of one has in the folder.
 
-No two sheets have the same groups of weights below their arms. With five or more weights, every
-sheet has an arm with three hooks, unless it's `--easy`. Two weights allow one sheet, three allow 3,
-four allow 15, and five to twenty allow 40. A set of 40 takes under a second with a few small
-weights, and about 12 seconds with twenty very heavy ones.
+**Without `--replace`,** no saved file is changed. A file that's already there, byte for byte, is left
+alone, and a missing one is saved. If either holds anything else or can't be read, the run names it
+and saves nothing. A larger set counts as something else. So do files from earlier versions that lack
+the "(easy)" in a heading or the stars on the page to mark from.
 
-A sheet depends only on the weights, the number, `--easy` and its place. So for a late student, or
-one who needs `--hints` or `--show`, `--sheet 7 --seed 12` saves 12-7-puzzle.svg and 12-7-key.svg
-just as they are in the set with the same options, whether or not that was saved. A set's two files
-are a pair, and so are a sheet's. Each pair is saved by the rules above, whatever other files have
-its number, and a larger set counts as different. Without `--seed`, a set gets a number that no set
-or sheet of one has in the folder.
+**To make a lost key again,** give the weights and the number that are printed on the puzzle, and
+`--easy` if it says so. To save the key beside a puzzle that reveals weights, also give `--show` for
+each that's crossed off. If it was made without `--show`, `--hints` with the number that are crossed
+off works too.
 
-## How sure it is
+**With `--replace`,** either file is replaced even if it's read-only or unreadable. A folder never is:
+if one has either name, the run names it and changes nothing. The old puzzle is removed first, so that
+it's never left beside the new key. If something such as a full disk then stops the run, it says that
+the puzzle is gone.
+
+**A symbolic link** is followed within the folder, but never out of it, so two folders can't share a
+key by a link. The run names a link that leads out and saves nothing, even if it leads to the right
+sheet. `--replace` replaces any link itself, and leaves what it leads to alone.
+
+## What is proved, and what is only tested
 
 The proofs are about the puzzle that the program works out, and about when it may change a file.
-Reading your options, naming the files and drawing the sheets are only tested.
 
-**Proved,** for every puzzle that gets made, alone or in a set:
-- Only one placement uses each weight once, keeps the revealed weights and balances every arm.
-- At least one pan is left empty.
-- `--hints N` reveals exactly N weights, or more if the solver gave up on the mobile.
-- `--show` adds the weights that it names and no others, each in its right pan. It changes no
-  mobile, and not a byte of a key or of a set's file of keys.
-- The code that draws a puzzle sheet is never given the answer. It gets just the number, whether
-  it's easy, the weights from the lightest up, the empty mobile and the revealed weights.
-- Without `--replace`, no file is removed or saved over. Nothing is saved unless each of the run's
-  two files is missing, or already holds just what the run would save.
-- With `--replace`, only those two files are removed or saved over, and a name is only saved to once
-  it has been cleared or seen not to be a link. If such a run fails, the old puzzle may be gone with
-  no new one in its place.
+**These are proved** of every puzzle and set that gets made:
+- Only one placement uses each weight once, keeps the revealed weights and balances every arm. At
+  least one pan is left empty, and the code that draws the puzzle is never given the answer.
+- `--hints N` reveals exactly N weights, or more if the solver gave up. `--show` adds just the weights
+  that it names, each in its right pan, and changes no mobile and no key.
+- A set has as many puzzles as you asked for, all with your weights, and no two group them alike. It
+  keeps the rule about three hooks, and with `--easy` no arm has three.
+- A sheet has the same mobile and answer whatever the size of its set and the number of hints, and
+  `--sheet` makes the very puzzle that's in a set with the same options.
+- Without `--replace`, no file is removed or saved over, and nothing is saved unless each of the two
+  files is missing or already right. With it, only those two are removed or saved over, and a name is
+  only saved to once it has been cleared or seen not to be a link.
 
-**Proved,** for every set that gets made:
-- It has as many puzzles as you asked for, all with your weights, and no two group them alike.
-- With `--easy`, no arm has three hooks. Without it, and with five or more weights, every sheet has
-  one that does.
-- A sheet has the same mobile and answer whatever the size of the set and the number of hints. With
-  the same `--hints` and `--show` it reveals the same weights, and `--sheet` makes that very puzzle.
-
-**Checked on every run.** It's proved that a puzzle that breaks one of these is never saved:
-- There's one pan for each weight, and the answer uses each weight exactly once.
-- Every arm balances exactly, counting everything below it.
+**These are checked on every run,** and it's proved that a puzzle that breaks one is never saved:
+- There's one pan for each weight, the answer uses each weight once, and every arm balances exactly.
 - Every arm has two or three hooks, none at its pivot, and each load hangs below its arm.
-- No two rods, strings or pans take up the same place. That they're drawn small enough not to touch
-  is only tested.
+- No two rods, strings or pans take up the same place.
 
-**Only tested:**
-- That a mobile is always found and passes those checks, that it branches, and that the solver
-  doesn't give up on classroom puzzles.
-- For a single puzzle, that `--hints` leaves the mobile and answer the same, and that `--easy` gives
-  every arm two hooks.
-- That enough different mobiles are always found for a set, that they're compact, and that a number
-  gives the same puzzle as it did in earlier versions of the program.
-- All that's drawn. test/read_sheets.py rebuilds about 100 mobiles from their saved SVG alone. It
-  measures every shape, to see that nothing collides or leaves the page, that the arms are to one
-  scale, and that pivots and dots are in place. It estimates text from Helvetica's widths.
-- That the puzzle sheet shows the revealed weights and no stray writing, that the key shows the same
-  mobile, and that its arithmetic is right. The same script checks these, and tries every placement
-  where at most eight pans are empty.
-- That the headings are right and keep clear of the title, and that what's printed on a puzzle makes
-  its key again, byte for byte. That script checks these too.
-- That a set's files show its sheets in order, that the page to mark from agrees with the keys and
-  stars just the rows that it should, and that nothing is hidden around the puzzles. test/read_sets.py
-  checks these on 20 sets, and puts each sheet through the checks above.
-- That each sheet of a set prints on one page, as large as fits. test/print_sets.py measures that in
-  Chromium's PDFs, and is skipped if there's no Chromium. No other browser has been tried.
-- That the options are passed on, that each puzzle, sheet and set has file names of its own, that a
-  missing sheet does get saved, and what a refusal says.
-- That `--replace` gets past read-only files, unreadable files and links, and stops at a folder. That
-  if it fails, it has changed nothing or says that the puzzle is gone. The tests fail each of its file
-  operations in turn.
-- That a link within the folder is followed, that one that leads out is refused in a line, and that
-  replacing either leaves its target alone. test/follow_links.py tries about 500 links.
-- That `--show` refuses anything but a weight, and that its refusals exit with 2 and save nothing.
-- That two runs at once can't pick the same number, that just one saves if they're given the same,
-  and that a crash, a failing disk or a second run never leaves a puzzle beside the wrong key.
+**The rest is only tested:**
+- The tests check that mobiles are found, that they branch and are compact, that the solver doesn't
+  give up on classroom puzzles, and that a number keeps its puzzle from one version to the next. For a
+  single puzzle, they check that `--hints` keeps the mobile and that `--easy` gives two hooks.
+- Scripts read about 100 puzzles and 20 sets back from their saved files, to check all that's drawn:
+  the scale, that nothing touches, the headings, the arithmetic and the page to mark from. They
+  estimate text from Helvetica's widths.
+- That each sheet of a set prints on one page is tested in Chromium, if it's installed, and in no
+  other browser.
+- The tests cover reading the options, naming the files, the messages, links, and what `--replace`
+  gets past. They also check that a crash, a failing disk or a second run at once never leaves a puzzle
+  beside the wrong key, and that a `--replace` that fails says if the puzzle is gone.
 
 ## The code
 
-In src/, `mobile` defines balance, and `puzzle` states the rules as claims. `builder` drafts mobiles
-with `lever` and `layout`, `solver` looks for other placements, and `maker` picks the best draft.
-`class_set` asks it for one sheet after another, each with a new `grouping`. `picture`, `working` and
-`sheet` draw the pages, and `booklet` gathers a set's. `main` saves them, and asks `links` where a
-link leads. test/ink.py measures an SVG for the tests, and has to be taught any new kind of shape.
+NOTES.md has the rules that a change has to keep. `stet prove --thorough` proves the claims, and
+`stet test --thorough --scripts` runs all the tests. These are the modules in src/:
+
+| Job | Modules |
+|-|-|
+| The command | `main` reads the `options`, has a `handout` made of one puzzle or a set, and has it saved. |
+| The rules | `mobile` defines balance, and `puzzle` states the rules as claims. |
+| Making | `builder` drafts mobiles with `lever` and `layout`, `solver` looks for other placements, and `maker` picks the best draft. `class_set` asks it for one sheet after another, each with a new `grouping`. |
+| Drawing | `sheet` draws a puzzle and its key, with `picture` and `working`, and `marking` draws the page to mark from. Both build on `page`, and `booklet` gathers a set's pages. |
+| Saving | `naming` names a run's two files, and `saving` saves them. It asks `links` where a link leads. |
+
+A module's tests are in the .tests file beside it, and replacing.tests and failing_disks.tests have
+more for `saving`. Shared helpers are in main.tests, samples.tests and occupants.tests.
+
+The scripts in test/ try the built program, and share no code with it. Three files there are their
+libraries: program.py runs it, sheet_rules.py checks a puzzle and its key, and ink.py measures an SVG.
+ink.py has to be taught any new kind of shape.
