@@ -17,9 +17,8 @@ it some different whole numbers as weights. Five to twelve small ones suit a pri
 
 The last two lines name the files that it saved. Open each in a browser, and print it.
 
-`--seed 12` gives the puzzle its number, which is printed on both sheets. The same weights and number
-always give the same puzzle. If you leave it out, the program picks a number that's free in the
-folder.
+`--seed 12` gives the puzzle its number, which is printed on both sheets. The same command always
+gives the same puzzle. If you leave `--seed` out, the program picks a number that's free in the folder.
 
 ## Make a class set
 
