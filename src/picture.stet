@@ -87,12 +87,21 @@ fn distance_tag(position: Int, spacing: Spacing) -> Html {
     """
 }
 
+// How far a pan's dish reaches to each side, and its hoop, which stands just inside that.
+const rim = pan_pixels / 2
+const foot = rim - 2
+
+const hoop: Html = """
+  <path d="M-{foot} 0v-26q0-26 {foot}-26t{foot} 26v26" fill="none" stroke="{ink}" stroke-width="1.5"/>
+  """
+const dish: Html = """
+  <path d="M-{rim} 0h{pan_pixels}q-3 10-{rim} 10t-{rim}-10z" fill="#5c6378"/>
+  """
+
 fn hanging_pan(content: Weight?) -> Html {
   held: Html = if content is some(weight) { weight_block(weight) } else { "" }
-  rim = pan_pixels / 2  // How far the dish reaches to each side. Its hoop stands just inside that.
-  hoop = rim - 2
   """
-    {string_down_to(-52)}<g class="pan"><path d="M-{hoop} 0v-26q0-26 {hoop}-26t{hoop} 26v26" fill="none" stroke="{ink}" stroke-width="1.5"/>{held}<path d="M-{rim} 0h{pan_pixels}q-3 10-{rim} 10t-{rim}-10z" fill="#5c6378"/></g>
+    {string_down_to(-52)}<g class="pan">{hoop}{held}{dish}</g>
     """
 }
 
